@@ -1,0 +1,17 @@
+# Notes
+
+## Open questions about the spec
+- **Does a kind that turns up twice in one session count twice?** It counts once. Sightings within a session tend to come in clumps (a flock, or one crash that repeats), and counting each would make a rare kind look well known and advise stopping too soon. A user who wants each one counted feeds them in singly.
+- **What is "the chance of novelty" when there are sessions?** Stopping goes by the chance that the next *session* finds something new, since that's the effort the user is deciding on. The chance for one *observation* can be tiny while every session still finds a new kind. Both are reported, and they're equal when kinds are fed in singly.
+- **What does "a minimum sample" count?** Samples, where a sample is one single observation or one whole session. The user chooses the minimum, and there's no default.
+
+## Rules that must always hold
+1. Every observation I feed in is counted exactly once, under its own kind, and a call that's refused changes nothing.
+2. The tally of kinds seen once, twice and so on always matches the counts, and adds up to exactly the kinds and observations received.
+3. Merging two surveys gives what one survey of all their samples would have.
+4. The estimated richness is never below the number of kinds I've already seen.
+5. I'm told to stop only when I have my minimum sample and the chance of novelty is below my threshold, and then I am told.
+6. Estimates make sense: a chance is from 0 to 1, and the gain from more effort is never negative or more than the kinds thought to remain.
+
+## Other rules
+- A survey may mix single observations and sessions. A single observation is the same as a session of one kind.
