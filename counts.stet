@@ -1,0 +1,48 @@
+// A count for each kind, and a running tally of how many kinds have each count.
+
+must only panic explicitly
+
+pub type Counts<Kind: Key + Copy + Owned> {
+  pub readonly by_kind: Map<Kind, Int>,
+  // Maps a count to the number of kinds that have it. A count that no kind has is left out, so n
+  // observations need at most about sqrt(2n) entries, however common one kind is.
+  pub readonly tally: Map<Int, Int>,
+  pub readonly total: Int,
+}
+  claim every _, count in @by_kind { count >= 1 }
+  claim @total == @by_kind.values().sum()
+  // The tally says what a recount would.
+  claim every times: Int {
+    (@tally.get(times) else 0) == @by_kind.values().count(count => count == times)
+  }
+  claim every times, kinds in @tally { times >= 1 and kinds >= 1 }
+  // It accounts for every kind and every observation.
+  claim @tally.values().sum() == @by_kind.size
+  claim @tally.entry_list().sum(row => row.key * row.value) == @total
+
+pub fn Counts.new() -> Counts<Kind> {
+  claim result.by_kind.is_empty() and result.total == 0
+
+  Counts { by_kind: Map(), tally: Map(), total: 0 }
+}
+
+pub fn Counts.of(self, kind: Kind) -> Int { @by_kind.get(kind) else 0 }
+
+pub fn Counts.add(edit self, kind: Kind, times: Int) {
+  require times >= 1, @total <= Int.max_value() - times
+
+  claim @of(kind) == (old self).of(kind) + times
+  claim every other: Kind { other == kind or @of(other) == (old self).of(other) }
+  claim @total == old @total + times
+
+  edit count = @by_kind.get_or_insert(kind, 0)
+  before = count
+  count += times
+  @total += times
+
+  if before > 0 {
+    if @tally[before] == 1 { @tally.swap_remove(before) } else { @tally[before] -= 1 }
+  }
+
+  @tally.get_or_insert(before + times, 0) += 1
+}

@@ -1,0 +1,34 @@
+test "the tally follows kinds as they're seen again" {
+  var birds = Survey<Text>.new()
+  for bird in ["wren", "robin", "wren", "jay", "wren"] { birds.observe(bird) }
+  expect birds.samples == 5 and birds.observations() == 5 and birds.kinds() == 3
+  expect birds.count("wren") == 3 and birds.count("owl") == 0
+  expect birds.counts().keys() == ["wren", "robin", "jay"]
+  expect birds.kinds_seen(1) == 2 and birds.kinds_seen(2) == 0 and birds.kinds_seen(0) == 0
+  expect birds.tally() == [Row { times: 1, kinds: 2 }, Row { times: 3, kinds: 1 }]
+}
+
+data Crash { signal: Int, frames: List<Text> }
+
+test "a kind can be a record" {
+  var crashes = Survey<Crash>.new()
+  crashes.observe(Crash { signal: 11, frames: ["parse", "main"] })
+  crashes.observe(Crash { signal: 11, frames: ["parse", "main"] })
+  crashes.observe(Crash { signal: 11, frames: ["print", "main"] })
+  expect crashes.tally() == [Row { times: 1, kinds: 1 }, Row { times: 2, kinds: 1 }]
+}
+
+test "a kind that's observed 0 times hasn't been seen" {
+  var birds = Survey<Text>.new()
+  birds.observe("dodo", 0)
+  expect birds.samples == 0 and birds.kinds() == 0 and birds.tally().is_empty()
+}
+
+test "a negative count or one too many is refused, and changes nothing" {
+  var birds = Survey<Text>.new()
+  birds.observe("starling", Int.max_value())
+  expect birds.observe("starling", -1) fails :negative_count
+  expect birds.observe("wren") fails :too_many
+  expect birds.samples == Int.max_value()
+  expect birds.tally() == [Row { times: Int.max_value(), kinds: 1 }]
+}
