@@ -46,3 +46,12 @@ pub fn Counts.add(edit self, kind: Kind, times: Int) {
 
   @tally.get_or_insert(before + times, 0) += 1
 }
+
+pub fn Counts.add_each(edit self, kinds: Set<Kind>) {
+  require @total <= Int.max_value() - kinds.size
+
+  claim every kind: Kind { @of(kind) == (old self).of(kind) + Int(kinds.has(kind)) }
+  claim @total == old @total + kinds.size
+
+  for kind in kinds { @add(kind, 1) }
+}

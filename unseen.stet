@@ -18,7 +18,8 @@ Problem is Shown {
   }
 }
 
-// What has been seen so far. A Kind is any type that can be a Map's key.
+// What has been seen so far. A Kind is any type that can be a Map's key. A sample is one
+// unit of effort: an observation that was made singly, or a whole session.
 pub type Survey<Kind: Key + Copy + Owned> { seen: Counts<Kind>, pub readonly samples: Int }
   claim @samples >= 0
   // A sample counts each kind at most once.
@@ -50,6 +51,31 @@ pub fn Survey.observe(edit self, kind: Kind, times: Int = 1) fails Problem {
   if not @has_room(times, times) { fail :too_many }
   if times > 0 { @seen.add(kind, times) }
   @samples += times
+}
+
+// Records one sampling session, such as a fuzzing run or a night's trapping, as one sample. A kind
+// counts once however often the session saw it. Record the sessions that found nothing too, or
+// new kinds will look more frequent than they are.
+pub fn Survey.observe_session(edit self, kinds: [Kind]) fails Problem {
+  spec added = Set.of(kinds).size
+
+  claim fails
+    == (old @samples == Int.max_value() or (old self).observations() + added > Int.max_value())
+  claim if fails { identical(self, old self) }
+  claim if succeeds {
+    @samples == old @samples + 1 and @observations() == (old self).observations() + added
+  }
+
+  claim if succeeds {
+    every kind: Kind {
+      @count(kind) == (old self).count(kind) + Int(kinds.has(kind))
+    }
+  }
+
+  present = Set.of(kinds)
+  if not @has_room(1, present.size) { fail :too_many }
+  @seen.add_each(present)
+  @samples += 1
 }
 
 fn Survey.has_room(self, samples: Int, observations: Int) -> Bool {

@@ -32,3 +32,26 @@ test "a negative count or one too many is refused, and changes nothing" {
   expect birds.samples == Int.max_value()
   expect birds.tally() == [Row { times: Int.max_value(), kinds: 1 }]
 }
+
+test "a session counts each of its kinds once" {
+  var birds = Survey<Text>.new()
+  birds.observe_session(["wren", "wren", "jay", "wren"])
+  birds.observe_session(["wren", "robin"])
+  expect birds.samples == 2 and birds.observations() == 4
+  expect birds.tally() == [Row { times: 1, kinds: 2 }, Row { times: 2, kinds: 1 }]
+}
+
+test "a session that finds nothing is still a sample" {
+  var birds = Survey<Text>.new()
+  birds.observe_session([])
+  expect birds.samples == 1 and birds.observations() == 0 and birds.kinds() == 0
+}
+
+test "a session that doesn't fit is refused whole" {
+  var birds = Survey<Text>.new()
+  birds.observe("starling", Int.max_value() - 1)
+  expect birds.observe_session(["wren", "jay"]) fails :too_many
+  expect birds.kinds() == 1 and birds.samples == Int.max_value() - 1
+  birds.observe_session(["wren", "wren"])
+  expect birds.observe_session([]) fails :too_many
+}
