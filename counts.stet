@@ -55,3 +55,16 @@ pub fn Counts.add_each(edit self, kinds: Set<Kind>) {
 
   for kind in kinds { @add(kind, 1) }
 }
+
+pub fn Counts.merge(edit self, other: Counts<Kind>) {
+  require @total <= Int.max_value() - other.total
+
+  claim every kind: Kind { @of(kind) == (old self).of(kind) + other.of(kind) }
+  claim @total == old @total + other.total
+
+  for kind, count in other.by_kind {
+    invariant @total + _rest.entry_list().sum(entry => entry.value) == old @total + other.total
+
+    @add(kind, count)
+  }
+}

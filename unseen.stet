@@ -78,6 +78,24 @@ pub fn Survey.observe_session(edit self, kinds: [Kind]) fails Problem {
   @samples += 1
 }
 
+// Adds another survey's samples to this one's. The two mustn't share any samples, since those
+// would be counted twice.
+pub fn Survey.merge(edit self, other: Survey<Kind>) fails Problem {
+  spec samples = old @samples + other.samples
+  spec observations = (old self).observations() + other.observations()
+
+  claim fails == (max(samples, observations) > Int.max_value())
+  claim if fails { identical(self, old self) }
+  claim if succeeds { @samples == samples and @observations() == observations }
+  claim if succeeds {
+    every kind: Kind { @count(kind) == (old self).count(kind) + other.count(kind) }
+  }
+
+  if not @has_room(other.samples, other.seen.total) { fail :too_many }
+  @seen.merge(other.seen)
+  @samples += other.samples
+}
+
 fn Survey.has_room(self, samples: Int, observations: Int) -> Bool {
   @samples.checked_add(samples) is not none and @seen.total.checked_add(observations) is not none
 }

@@ -55,3 +55,20 @@ test "a session that doesn't fit is refused whole" {
   birds.observe_session(["wren", "wren"])
   expect birds.observe_session([]) fails :too_many
 }
+
+test "a kind that two surveys each saw once has been seen twice" {
+  var north = Survey<Text>.new(), south = Survey<Text>.new()
+  north.observe_session(["wren", "jay"])
+  south.observe_session(["wren", "owl"])
+  north.merge(south)
+  expect north.samples == 2 and north.kinds() == 3
+  expect north.tally() == [Row { times: 1, kinds: 2 }, Row { times: 2, kinds: 1 }]
+}
+
+test "a merge that doesn't fit is refused whole" {
+  var north = Survey<Text>.new(), south = Survey<Text>.new()
+  north.observe("starling", Int.max_value() - 2)
+  south.observe_session(["wren", "jay", "owl"])
+  expect north.merge(south) fails :too_many
+  expect north.kinds() == 1 and north.samples == Int.max_value() - 2
+}

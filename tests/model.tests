@@ -1,0 +1,60 @@
+// Compares a survey with a plain list of all its samples, which is recounted after each step.
+import unseen { Row, Survey }
+
+// With only five, samples often have a kind in common.
+type Moth = hawk | tiger | ermine | carpet | pug
+type Times = Int where 0 <= it <= 4
+type Step = observe(Moth, Times) | session(List<Moth>) | merge(List<List<Moth>>)
+
+fn survey_of(sessions: [List<Moth>]) -> Survey<Moth> {
+  var survey = Survey<Moth>.new()
+  for session in sessions { survey.observe_session(session) }
+  survey
+}
+
+fn recount(samples: [List<Moth>], moth: Moth) -> Int { samples.count(sample => sample.has(moth)) }
+
+fn expect_agreement(survey: Survey<Moth>, samples: [List<Moth>]) {
+  counts = Moth.all.map(moth => recount(samples, moth))
+  expect survey.samples == samples.size
+  expect Moth.all.map(moth => survey.count(moth)) == counts
+  expect survey.kinds() == counts.count(count => count > 0)
+  expect survey.observations() == counts.sum()
+
+  var rows = List<Row>()
+  for times in 1..=samples.size {
+    kinds = counts.count(count => count == times)
+    expect survey.kinds_seen(times) == kinds
+    if kinds > 0 { rows.push(Row { times, kinds }) }
+  }
+
+  expect survey.tally() == rows
+}
+
+test "a survey agrees with a recount of its samples" (steps: List<Step>) {
+  var survey = Survey<Moth>.new(), samples = List<List<Moth>>()
+  for step in steps {
+    match step {
+      :observe(moth, times) => {
+        survey.observe(moth, times)
+        for _ in 0..times { samples.push([moth]) }
+      }
+      :session(moths) => {
+        survey.observe_session(moths)
+        samples.push(moths)
+      }
+      :merge(sessions) => {
+        survey.merge(survey_of(sessions))
+        samples.extend(sessions)
+      }
+    }
+
+    expect_agreement(survey, samples)
+  }
+}
+
+test "merging a survey with itself doubles every count" (sessions: List<List<Moth>>) {
+  var survey = survey_of(sessions)
+  survey.merge(survey)
+  expect_agreement(survey, sessions + sessions)
+}
