@@ -5,6 +5,7 @@ pub module
 must only panic explicitly
 
 import ./counts { Counts }
+import ./estimates
 
 // Why a call was refused. The survey is then as it was before.
 pub type Problem = negative_count | too_many
@@ -143,4 +144,26 @@ pub fn Survey.tally(self) -> List<Row> {
   var rows = @seen.tally.entry_list().map(entry => Row { times: entry.key, kinds: entry.value })
   rows.sort_by(row => row.times)
   rows
+}
+
+// The estimated chance that the next sample has a kind that hasn't been seen. For sessions it errs
+// on the high side, since it supposes that new kinds never arrive together.
+pub fn Survey.chance_of_new(self) -> F64 {
+  spec once = @kinds_seen(1)
+
+  claim 0.0 <= result <= 1.0
+  claim result == if once < @samples { F64(once) / F64(@samples) } else { 1.0 }
+
+  estimates.good_turing(@kinds_seen(1), @samples)
+}
+
+// The estimated chance that the next observation is of a new kind, however many sessions it takes
+// to make one. If every kind was observed singly, it's the same as `chance_of_new`.
+pub fn Survey.chance_per_observation(self) -> F64 {
+  spec once = @kinds_seen(1)
+
+  claim 0.0 <= result <= 1.0
+  claim result == if once < @observations() { F64(once) / F64(@observations()) } else { 1.0 }
+
+  estimates.good_turing(@kinds_seen(1), @observations())
 }

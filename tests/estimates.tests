@@ -1,0 +1,36 @@
+// Checks the estimates against answers that were worked out by hand.
+import unseen { Survey }
+
+// A survey of single observations, with one kind for each of these counts.
+fn survey_of(counts: [Int]) -> Survey<Int> {
+  var survey = Survey<Int>.new()
+  for kind, count in counts { survey.observe(kind, count) }
+  survey
+}
+
+fn survey_of_sessions(sessions: [List<Int>]) -> Survey<Int> {
+  var survey = Survey<Int>.new()
+  for session in sessions { survey.observe_session(session) }
+  survey
+}
+
+test "the chance of a new kind is the share of observations whose kind was seen once" {
+  survey = survey_of([1, 1, 1, 2, 5])
+  expect survey.chance_of_new() == 0.3 and survey.chance_per_observation() == 0.3
+  expect survey_of([2, 5]).chance_of_new() == 0.0
+  expect survey_of([1, 1]).chance_of_new() == 1.0
+}
+
+test "the first observation is sure to be new" {
+  expect survey_of([]).chance_of_new() == 1.0 and survey_of([]).chance_per_observation() == 1.0
+}
+
+test "common kinds don't hide that every session finds something new" {
+  survey = survey_of_sessions([[1, 2, 3, 10, 11], [1, 2, 3, 12], [1, 2, 3]])
+  expect survey.chance_of_new() == 1.0 and survey.chance_per_observation() == 0.25
+}
+
+test "empty sessions lower the chance for a session, but not for an observation" {
+  survey = survey_of_sessions([[1], [], [], []])
+  expect survey.chance_of_new() == 0.25 and survey.chance_per_observation() == 1.0
+}
