@@ -12,3 +12,21 @@ pub fn good_turing(once: Int, trials: Int) -> F64 {
 
   if once >= trials { 1.0 } else { F64(once) / F64(trials) }
 }
+
+// Chao's lower estimate of how many kinds haven't been seen. It's known as Chao1 for single
+// observations and Chao2 for sessions, and the formula is the same.
+pub fn chao(once: Int, twice: Int, samples: Int) -> F64 {
+  require once >= 0, twice >= 0
+
+  claim 0.0 <= result <= 1e39
+
+  if once == 0 or samples < 2 { return 0.0 }
+
+  // The usual form divides by `twice`, so the bias-corrected form stands in when that's 0.
+  ratio = if twice > 0 { F64(once) / F64(twice) } else { F64(once - 1) }
+  correction = F64(samples - 1) / F64(samples)
+  prove 0.0 <= ratio <= 1e19
+  prove 0.0 <= correction <= 2.0
+  prove 0.0 <= correction * F64(once) <= 1.9e19
+  correction * F64(once) * ratio / 2.0
+}

@@ -167,3 +167,18 @@ pub fn Survey.chance_per_observation(self) -> F64 {
 
   estimates.good_turing(@kinds_seen(1), @observations())
 }
+
+// A lower estimate of how many kinds exist but haven't been seen. Kinds that are far rarer than
+// any seen so far leave no trace in a sample, so there may be many more.
+pub fn Survey.unseen(self) -> F64 {
+  claim result >= 0.0 and result.is_finite()
+
+  estimates.chao(@kinds_seen(1), @kinds_seen(2), @samples)
+}
+
+// A lower estimate of how many kinds there are in all, seen or not.
+pub fn Survey.richness(self) -> F64 {
+  claim result >= F64(@kinds()) and result.is_finite()
+
+  F64(@kinds()) + @unseen()
+}

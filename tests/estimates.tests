@@ -34,3 +34,26 @@ test "empty sessions lower the chance for a session, but not for an observation"
   survey = survey_of_sessions([[1], [], [], []])
   expect survey.chance_of_new() == 0.25 and survey.chance_per_observation() == 1.0
 }
+
+test "richness goes by the kinds that were seen once and twice" {
+  survey = survey_of([1, 1, 1, 1, 2, 2, 8])
+  expect survey.unseen() == 3.75  // 15/16 * 4^2 / (2 * 2)
+  expect survey.richness() == 10.75
+}
+
+test "richness is finite when no kind was seen twice" {
+  expect survey_of([1, 1, 1, 5]).richness() == 6.625  // 4 + 7/8 * (3 * 2) / 2
+}
+
+test "richness for sessions goes by their number, and not by their size" {
+  survey = survey_of_sessions([[1, 2, 3], [1, 2, 4], [1, 5], [1]])
+  expect survey.richness() == 8.375  // 5 + 3/4 * 3^2 / (2 * 1)
+}
+
+test "with no sign of other kinds, richness is the number seen" {
+  expect survey_of([]).richness() == 0.0
+  expect survey_of([1]).richness() == 1.0
+  expect survey_of([1, 7]).richness() == 2.0
+  expect survey_of([2, 2, 7]).richness() == 3.0
+  expect survey_of_sessions([[1, 2, 3]]).richness() == 3.0
+}
