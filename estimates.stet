@@ -30,3 +30,13 @@ pub fn chao(once: Int, twice: Int, samples: Int) -> F64 {
   prove 0.0 <= correction * F64(once) <= 1.9e19
   correction * F64(once) * ratio / 2.0
 }
+
+// How many of the `unseen` kinds `more` samples are expected to find (Chao and others, 2014). It
+// supposes that each sample has the same chance, once / (samples * unseen + once), of finding each.
+pub fn gain(unseen: F64, once: Int, samples: Int, more: Int) -> F64 {
+  if unseen == 0.0 or more == 0 { return 0.0 }
+
+  // This is unseen * (1 - (1 - chance)^more). Written that way, a tiny chance would round to none.
+  rate = (F64(once) / (F64(samples) * unseen)).log1p()
+  -unseen * (-rate * F64(more)).expm1()
+}

@@ -182,3 +182,16 @@ pub fn Survey.richness(self) -> F64 {
 
   F64(@kinds()) + @unseen()
 }
+
+// How many new kinds this many more samples are expected to find. It levels off at `unseen`, so it
+// runs low beyond about as many samples again as the survey has. It's none until there are two
+// samples, since one says nothing about how often kinds repeat.
+pub fn Survey.expected_gain(self, more_samples: Int) -> F64? {
+  require more_samples >= 0
+
+  claim (result is none) == (@samples < 2)
+  tested claim if result is some(gain) { 0.0 <= gain <= @unseen() }
+
+  if @samples < 2 { return none }
+  estimates.gain(@unseen(), @kinds_seen(1), @samples, more_samples)
+}
