@@ -195,3 +195,26 @@ pub fn Survey.expected_gain(self, more_samples: Int) -> F64? {
   if @samples < 2 { return none }
   estimates.gain(@unseen(), @kinds_seen(1), @samples, more_samples)
 }
+
+// For a number from outside, `Threshold.of(x)` is none if it's out of range or NaN.
+pub type Threshold = F64 where 0.0 <= it <= 1.0
+
+// When to stop. The chance of a new kind is estimated as 0 whenever no kind has been seen just
+// once, which easily happens early on. So make `min_samples` at least 3 / threshold.
+pub data StopRule { min_samples: Size, threshold: Threshold }
+
+pub type Advice = too_early | keep_going | stop
+
+// Advises stopping once there are `min_samples` samples and `chance_of_new` is below the threshold.
+// A later discovery can change the advice back.
+pub fn Survey.advice(self, rule: StopRule) -> Advice {
+  claim (result is :too_early) == (@samples < rule.min_samples)
+  claim (result is :stop) == (@samples >= rule.min_samples and @chance_of_new() < rule.threshold)
+
+  // Whatever the rule, nobody is told to stop before they've begun, or while the kinds seen just
+  // once are as many as the samples.
+  claim if result is :stop { @samples > 0 and @kinds_seen(1) < @samples }
+
+  if @samples < rule.min_samples { return :too_early }
+  if @chance_of_new() < rule.threshold { :stop } else { :keep_going }
+}
