@@ -58,3 +58,16 @@ test "merging a survey with itself doubles every count" (sessions: List<List<Mot
   survey.merge(survey)
   expect_agreement(survey, sessions + sessions)
 }
+
+test "a merge has the estimates of one survey of all the samples" (
+  first: List<List<Moth>>,
+  second: List<List<Moth>>,
+) {
+  var merged = survey_of(second)
+  merged.merge(survey_of(first))
+  whole = survey_of(first + second)
+  expect merged.chance_of_new() == whole.chance_of_new()
+  expect merged.chance_per_observation() == whole.chance_per_observation()
+  expect merged.richness() == whole.richness()
+  expect merged.expected_gain(10) == whole.expected_gain(10)
+}

@@ -1,0 +1,97 @@
+// Samples populations whose makeup is known, and compares the estimates with the truth. Unlike the
+// worked examples, this would catch a formula that was remembered wrongly.
+import random
+import unseen { StopRule, Survey }
+
+const seeds = 40
+
+// The chance of each of `kinds` kinds, in proportion to 1 / rank^skew.
+fn population(kinds: Size, skew: F64) -> List<F64> {
+  weights = List.filled_by(kinds, kind => F64(kind + 1).pow(-skew))
+  total = weights.sum()
+  weights.map(weight => weight / total)
+}
+
+// In a session, each kind turns up with its own chance, whatever the others do.
+type Method = singly | by_session
+
+fn sample(edit survey: Survey<Int>, chances: [F64], method: Method, edit rng: random.Rng) {
+  match method {
+    :singly => survey.observe(rng.weighted(chances) else panic("the chances add up to 1"))
+    :by_session => {
+      var found = List<Int>()
+      for kind, chance in chances {
+        if rng.chance(chance) { found.push(kind) }
+      }
+
+      survey.observe_session(found)
+    }
+  }
+}
+
+fn surveys(chances: [F64], method: Method, samples: Size) -> List<Survey<Int>> {
+  var all = List<Survey<Int>>()
+  for seed in 0..seeds {
+    var rng = random.new(seed), survey = Survey<Int>.new()
+    for _ in 0..samples { sample(edit survey, chances, method, edit rng) }
+    all.push(survey)
+  }
+
+  all
+}
+
+// The number of new kinds that `more` samples really find, on average.
+fn true_gain(survey: Survey<Int>, chances: [F64], more: Int) -> F64 {
+  var gain = 0.0
+  for kind, chance in chances {
+    if survey.count(kind) == 0 { gain += 1.0 - (1.0 - chance).powi(more) }
+  }
+
+  gain
+}
+
+fn mean(all: [Survey<Int>], measure: fn(Survey<Int>) -> F64) -> F64 {
+  all.map(survey => measure(survey)).sum() / F64(all.size)
+}
+
+fn is_within_a_tenth(estimate: F64, truth: F64) -> Bool { (estimate - truth).abs() <= truth / 10.0 }
+
+test "the chance of novelty and the gain from twice the effort are near the truth" {
+  chances = population(200, each(0.0, 1.0))
+  all = surveys(chances, each(Method.all), 300)
+  expect is_within_a_tenth(
+    mean(all, survey => survey.chance_of_new()),
+    mean(all, survey => true_gain(survey, chances, 1)),
+  )
+
+  expect is_within_a_tenth(
+    mean(all, survey => survey.expected_gain(300) else panic("it has 300 samples")),
+    mean(all, survey => true_gain(survey, chances, 300)),
+  )
+}
+
+test "richness is near the truth when kinds are equally common" {
+  all = surveys(population(200, 0.0), each(Method.all), 300)
+  expect mean(all, survey => F64(survey.kinds())) < 160.0
+  expect is_within_a_tenth(mean(all, survey => survey.richness()), 200.0)
+}
+
+test "richness is a lower estimate when many kinds are rare" {
+  all = surveys(population(200, 1.5), each(Method.all), 300)
+  expect mean(all, survey => F64(survey.kinds())) < mean(all, survey => survey.richness()) < 200.0
+}
+
+test "someone who stops when advised leaves a chance of novelty near their threshold" {
+  chances = population(100, 1.0)
+  method = each(Method.all)
+  rule = StopRule { min_samples: 60, threshold: 0.05 }
+  var stopped = List<Survey<Int>>()
+  for seed in 0..seeds {
+    var rng = random.new(seed), survey = Survey<Int>.new()
+    while survey.advice(rule) is not :stop { sample(edit survey, chances, method, edit rng) }
+    stopped.push(survey)
+  }
+
+  // Stopping at the first dip favors estimates that happen to be low, so the truth is a bit higher.
+  expect 0.04 < mean(stopped, survey => true_gain(survey, chances, 1)) < 0.07
+}
