@@ -1,3 +1,76 @@
 # unseen
 
-A Stet package that estimates how many kinds remain undiscovered, and what further sampling would find.
+A Stet package that tells you when to stop looking. Feed it the kinds that you observe, such as crash types or species. From how many were seen once, twice and more, it estimates the chance that the next sample is new, how many kinds there are in all, and what more effort would find.
+
+Add it to your project with `stet add PATH/TO/THIS/FOLDER field/unseen`, and then:
+
+```stet
+import field/unseen { StopRule, Survey }
+
+fn main() {
+  var birds = Survey<Text>.new()
+  birds.observe("wren", 8)
+  for bird in ["robin", "jay", "robin", "owl", "jay", "kite", "rook", "swift"] {
+    birds.observe(bird)
+  }
+
+  Console.print("{birds.kinds()} seen, of an estimated {birds.richness()}")  // 7 and 10.75
+  Console.print("the next is new with a chance of {birds.chance_of_new()}")  // 0.25
+  if birds.expected_gain(16) is some(gain) {
+    Console.print("16 more should find {gain.to_fixed(1)} new kinds")  // 2.4
+  }
+
+  match birds.advice(StopRule { min_samples: 60, threshold: 0.05 }) {
+    :too_early => Console.print("too early to say")  // This one, since 16 is fewer than 60.
+    :keep_going => Console.print("keep going")
+    :stop => Console.print("time to stop")
+  }
+}
+```
+
+[demo/main.stet](demo/main.stet) is a longer program, in which two testers record fuzzing sessions and merge their results.
+
+## Calls
+A kind is any type that can be a Map's key and owns its data, such as a Text, an Int, a variant or a record. A **sample** is one unit of effort: a single observation, or a whole session.
+
+| Call | What it does |
+|-|-|
+| `observe(kind, times = 1)` | Records single observations, each a sample. |
+| `observe_session(kinds)` | Records one session as one sample. A kind counts once in it, however often it's listed. Record empty sessions too. |
+| `merge(other)` | Adds the samples of another survey. |
+| `samples`, `observations()`, `kinds()` | The totals so far. |
+| `count(kind)`, `counts()` | The count for one kind, or for all of them. |
+| `kinds_seen(times)`, `tally()` | How many kinds have one count, or a row for each count, rarest first. |
+| `chance_of_new()` | The chance that the next sample has a new kind. |
+| `chance_per_observation()` | The chance that the next observation is of a new kind. It only differs if there are sessions. |
+| `richness()`, `unseen()` | A lower estimate of the kinds in all, and of those not yet seen. |
+| `expected_gain(more_samples)` | The new kinds expected from that many more samples. It's none until there are two samples. |
+| `advice(rule)` | `:too_early` before `min_samples`, then `:stop` while `chance_of_new()` is below `threshold`, and otherwise `:keep_going`. |
+
+The first three fail with a `Problem`, and change nothing, if `times` is negative or a total wouldn't fit in an Int. Recording a kind, every estimate and the advice take constant time on average, so you can ask after each sample. Memory grows with the number of kinds, and not with the observations.
+
+## The estimates
+With n samples, f1 kinds seen once and f2 seen twice:
+
+| Estimate | Formula |
+|-|-|
+| Chance of a new kind (Good-Turing) | f1 / n, at most 1, and 1 with no samples. Per observation, n is the number of observations. |
+| Unseen kinds, f0 (Chao1, or Chao2 for sessions) | (n − 1)/n × f1² / (2 f2), or (n − 1)/n × f1 (f1 − 1) / 2 if f2 is 0 |
+| Gain from m more samples (Chao and others, 2014) | f0 × (1 − (1 − f1 / (n f0 + f1))^m), or 0 if f0 is 0 |
+
+- They suppose that samples are independent, of about equal effort, and from a population that isn't changing. So keep a survey to either single observations or similar sessions. A fuzzer that learns as it goes may find more than they predict.
+- Richness tends to be low, since very rare kinds leave no trace. It isn't a guaranteed bound, and by chance it can be too high.
+- The gain levels off at `unseen()`, so it runs low beyond about twice your effort so far. With one kind seen once and none twice, both are 0 although the chance of a new kind isn't.
+- The chance is 0 whenever no kind has been seen just once, which easily happens early. So make `min_samples` at least 3 / `threshold`.
+
+## What's proved
+These are proved for surveys of Text. The code is the same for other kinds, and is tested with Ints, a variant and a record.
+- An observation, a session or a merge adds exactly what it was given to each kind's count and to the totals. It's refused only for the reasons above, and then changes nothing.
+- The tally always says what a recount would, and adds up to exactly the kinds and observations recorded, including after merges.
+- Richness is finite, and never below the number of kinds seen.
+- Both chances follow the formula above, and are from 0 to 1.
+- Stopping is advised exactly when the minimum sample has been reached and the chance is below the threshold. It's never advised for an empty survey.
+
+**Only tested:** the formulas for richness and gain, that the gain is from 0 to `unseen()` and grows with effort, the order of the tally's rows, and that the estimates come near the truth for simulated populations.
+
+**Checked at run time,** with a panic: that a threshold is from 0 to 1, that `min_samples` is from 0 to 2^56, and that `more_samples` isn't negative. Test a threshold from outside with `Threshold.of(x)`. A survey holds at most 2^32 − 1 kinds, as a Map does.
