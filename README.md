@@ -70,6 +70,7 @@ These are proved for surveys of Text. The code is the same for other kinds, and 
 - Richness is finite, and never below the number of kinds seen.
 - Both chances follow the formula above, and are from 0 to 1.
 - Stopping is advised exactly when the minimum sample has been reached and the chance is below the threshold. It's never advised before the first sample.
+- No call panics, by overflow or otherwise, if it keeps within the run-time checks below and memory lasts.
 
 **Only tested:** the formulas for richness and gain, that the gain is from 0 to `unseen()` and grows with effort, the order of the tally's rows, and that the estimates come near the truth for simulated populations.
 

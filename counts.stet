@@ -1,6 +1,6 @@
 // A count for each kind, and a running tally of how many kinds have each count.
 
-must only panic explicitly
+must not panic
 
 pub type Counts<Kind: Key + Copy + Owned> {
   pub readonly by_kind: Map<Kind, Int>,

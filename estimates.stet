@@ -1,7 +1,7 @@
 // The estimators, as functions of plain numbers. `once` and `twice` are the numbers of kinds that
 // have been seen exactly once and exactly twice.
 
-must only panic explicitly
+must not panic
 
 // The Good-Turing estimate of the chance that the next of these `trials` finds something new. It's
 // 1 before there's been a trial, and when sessions have averaged one such kind or more each.
