@@ -1,0 +1,82 @@
+// Compares the estimates for drawn surveys with the formulas in README.md. Their n, f1 and f2 come
+// from what was drawn, and not from the survey.
+import unseen { Survey }
+
+// How many kinds are seen once, twice and three times, and how many samples are of one common kind.
+data Makeup { f1: Few, f2: Few, f3: Few, common: Common }
+type Few = Int where 0 <= it <= 40
+type Common = Int where 4 <= it <= 1 << 62
+
+// With twenty kinds, a few sessions see some once, some twice and some more often.
+type Kind = Int where 0 <= it < 20
+type Effort = Int where it >= 0
+
+fn unseen_by_formula(n: F64, f1: F64, f2: F64) -> F64 {
+  if n == 0.0 { return 0.0 }
+  if f2 == 0.0 { return (n - 1.0) / n * f1 * (f1 - 1.0) / 2.0 }
+  (n - 1.0) / n * f1 * f1 / (2.0 * f2)
+}
+
+// This is 1 - (1 - chance)^tries. It halves the tries, which keeps a tiny chance without the
+// logarithms that the package uses.
+fn at_least_once(chance: F64, tries: Int) -> F64 {
+  if tries == 0 { return 0.0 }
+  half = at_least_once(chance, tries / 2)
+  both = half * (2.0 - half)
+  if tries % 2 == 0 { both } else { both + chance * (1.0 - both) }
+}
+
+// An answer of 0 has to be exact.
+fn expect_close(actual: F64, expected: F64) { expect actual.is_near(expected, expected * 1e-13) }
+
+fn expect_formulas(survey: Survey<Int>, counts: [Int], samples: Int, effort: Effort) {
+  n = F64(samples)
+  f1 = F64(counts.count(count => count == 1))
+  f2 = F64(counts.count(count => count == 2))
+  f0 = unseen_by_formula(n, f1, f2)
+  expect_close(survey.unseen(), f0)
+  expect_close(survey.richness(), F64(counts.count(count => count > 0)) + f0)
+
+  // A drawn effort is seldom near the survey's own size, where the curve bends.
+  for m in [0, 1, samples / 2, samples, effort, Int.max_value()] {
+    expect (survey.expected_gain(m) is none) == (samples < 2)
+    if survey.expected_gain(m) is some(gain) {
+      expect_close(gain, if f0 == 0.0 { 0.0 } else { f0 * at_least_once(f1 / (n * f0 + f1), m) })
+    }
+  }
+}
+
+fn expect_formulas_singly(counts: [Int], effort: Effort) {
+  var survey = Survey<Int>.new()
+  for kind, count in counts { survey.observe(kind, count) }
+  expect_formulas(survey, counts, counts.sum(), effort)
+}
+
+test "single observations follow the formulas" (makeup: Makeup, effort: Effort) {
+  rare = List.filled(makeup.f1, 1) + List.filled(makeup.f2, 2) + List.filled(makeup.f3, 3)
+  expect_formulas_singly(rare, effort)
+  expect_formulas_singly(rare + [Int(makeup.common)], effort)
+}
+
+test "the smallest surveys follow the formulas" {
+  expect_formulas_singly([each(0..4), each(0..4), each(0..4)], 2)
+}
+
+test "sessions merged with single observations follow the formulas" (
+  sessions: List<List<Kind>>,
+  singles: List<Kind>,
+  effort: Effort,
+) {
+  var survey = Survey<Int>.new(), singly = Survey<Int>.new()
+  for session in sessions { survey.observe_session(session) }
+  var counts = List.filled_by(20, kind => sessions.count(session => session.has(kind)))
+  expect_formulas(survey, counts, sessions.size, effort)
+
+  for kind in singles {
+    singly.observe(kind)
+    counts[kind] += 1
+  }
+
+  survey.merge(singly)
+  expect_formulas(survey, counts, sessions.size + singles.size, effort)
+}
