@@ -13,12 +13,28 @@ pub fn good_turing(once: Int, trials: Int) -> F64 {
   if once >= trials { 1.0 } else { F64(once) / F64(trials) }
 }
 
+// Whether this is what README.md's formula for the unseen kinds gives, apart from rounding.
+pub spec fn is_chao(estimate: F64, once: Int, twice: Int, samples: Int) -> Bool {
+  if samples == 0 { return estimate == 0.0 }
+
+  f1 = F64(once)
+  base = if twice == 0 { f1 * F64(once - 1) / 2.0 } else { f1 * f1 / (2.0 * F64(twice)) }
+  f0 = F64(samples - 1) / F64(samples) * base
+  (estimate - f0).abs() <= f0 * 1e-14
+}
+
 // Chao's lower estimate of how many kinds haven't been seen. It's known as Chao1 for single
 // observations and Chao2 for sessions, and the formula is the same.
 pub fn chao(once: Int, twice: Int, samples: Int) -> F64 {
-  require once >= 0, twice >= 0
+  require once >= 0, twice >= 0, samples >= 0
 
   claim 0.0 <= result <= 1e39
+  claim is_chao(result, once, twice, samples)
+  claim if samples >= 2 and once >= 1 and once + twice >= 2 {
+    result >= 1e-20
+  } else {
+    result == 0.0
+  }
 
   if once == 0 or samples < 2 { return 0.0 }
 
@@ -26,8 +42,11 @@ pub fn chao(once: Int, twice: Int, samples: Int) -> F64 {
   ratio = if twice > 0 { F64(once) / F64(twice) } else { F64(once - 1) }
   correction = F64(samples - 1) / F64(samples)
   prove 0.0 <= ratio <= 1e19
-  prove 0.0 <= correction <= 2.0
-  prove 0.0 <= correction * F64(once) <= 1.9e19
+  prove 1.0 <= F64(once) <= 1e19
+  prove if twice > 0 { 1.0 <= F64(twice) <= 1e19 }
+  prove if once + twice >= 2 { ratio >= 1e-19 } else { ratio == 0.0 }
+  prove 0.4 <= correction <= 2.0
+  prove 0.4 <= correction * F64(once) <= 1.9e19
   correction * F64(once) * ratio / 2.0
 }
 

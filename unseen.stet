@@ -171,7 +171,14 @@ pub fn Survey.chance_per_observation(self) -> F64 {
 // A lower estimate of how many kinds exist but haven't been seen. Kinds that are far rarer than
 // any seen so far leave no trace in a sample, so there may be many more.
 pub fn Survey.unseen(self) -> F64 {
+  spec once = @kinds_seen(1)
+  spec twice = @kinds_seen(2)
+
   claim result >= 0.0 and result.is_finite()
+  claim estimates.is_chao(result, once, twice, @samples)
+
+  // Rounding never hides the signs of other kinds, and none are made up without those signs.
+  claim (result > 0.0) == (@samples >= 2 and once >= 1 and once + twice >= 2)
 
   estimates.chao(@kinds_seen(1), @kinds_seen(2), @samples)
 }
@@ -179,6 +186,7 @@ pub fn Survey.unseen(self) -> F64 {
 // A lower estimate of how many kinds there are in all, seen or not.
 pub fn Survey.richness(self) -> F64 {
   claim result >= F64(@kinds()) and result.is_finite()
+  claim result == F64(@kinds()) + @unseen()
 
   F64(@kinds()) + @unseen()
 }
