@@ -53,9 +53,23 @@ pub fn chao(once: Int, twice: Int, samples: Int) -> F64 {
 // How many of the `unseen` kinds `more` samples are expected to find (Chao and others, 2014). It
 // supposes that each sample has the same chance, once / (samples * unseen + once), of finding each.
 pub fn gain(unseen: F64, once: Int, samples: Int, more: Int) -> F64 {
+  proved require 0.0 <= unseen <= 1e39, once >= 0, samples >= 1, more >= 0
+
+  claim 0.0 <= result <= unseen
+
   if unseen == 0.0 or more == 0 { return 0.0 }
 
-  // This is unseen * (1 - (1 - chance)^more). Written that way, a tiny chance would round to none.
+  // log1p and expm1 promise nothing that a proof can use, so the claim rests on these limits. They
+  // should never change the share, which is what its tested claim checks.
+  unseen * min(share_found(unseen, once, samples, more).max_ignoring_nan(0.0), 1.0)
+}
+
+// This is 1 - (1 - chance)^more. Written that way, a tiny chance would round to none.
+fn share_found(unseen: F64, once: Int, samples: Int, more: Int) -> F64 {
+  proved require 0.0 < unseen <= 1e39, once >= 0, samples >= 1, more >= 1
+
+  tested claim 0.0 <= result <= 1.0
+
   rate = (F64(once) / (F64(samples) * unseen)).log1p()
-  -unseen * (-rate * F64(more)).expm1()
+  -(-rate * F64(more)).expm1()
 }

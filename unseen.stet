@@ -198,7 +198,8 @@ pub fn Survey.expected_gain(self, more_samples: Int) -> F64? {
   require more_samples >= 0
 
   claim (result is none) == (@samples < 2)
-  tested claim if result is some(gain) { 0.0 <= gain <= @unseen() }
+  claim if result is some(gain) { 0.0 <= gain <= @unseen() }
+  claim if more_samples == 0 and result is some(gain) { gain == 0.0 }
 
   if @samples < 2 { return none }
   estimates.gain(@unseen(), @kinds_seen(1), @samples, more_samples)
