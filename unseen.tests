@@ -41,6 +41,14 @@ test "a session counts each of its kinds once" {
   expect birds.tally() == [Row { times: 1, kinds: 2 }, Row { times: 2, kinds: 1 }]
 }
 
+test "a session's new kinds are listed last, in the order that it first saw them" {
+  var birds = Survey<Text>.new()
+  birds.observe("owl", 0)
+  birds.observe("robin")
+  birds.observe_session(["wren", "jay", "robin", "owl", "wren"])
+  expect birds.counts().keys() == ["robin", "wren", "jay", "owl"]
+}
+
 test "a session that finds nothing is still a sample" {
   var birds = Survey<Text>.new()
   birds.observe_session([])
@@ -63,6 +71,15 @@ test "a kind that two surveys each saw once has been seen twice" {
   north.merge(south)
   expect north.samples == 2 and north.kinds() == 3
   expect north.tally() == [Row { times: 1, kinds: 2 }, Row { times: 2, kinds: 1 }]
+}
+
+test "a merge lists the other survey's new kinds last, even if that survey is larger" {
+  var north = Survey<Text>.new(), south = Survey<Text>.new()
+  north.observe_session(["wren", "jay"])
+  south.observe_session(["rook", "jay", "kite", "wren", "owl"])
+  south.observe("owl", 9)
+  north.merge(south)
+  expect north.counts().keys() == ["wren", "jay", "rook", "kite", "owl"]
 }
 
 test "a merge that doesn't fit is refused whole" {

@@ -14,12 +14,22 @@ fn survey_of(sessions: [List<Moth>]) -> Survey<Moth> {
 
 fn recount(samples: [List<Moth>], moth: Moth) -> Int { samples.count(sample => sample.has(moth)) }
 
+fn order_of_discovery(samples: [List<Moth>]) -> List<Moth> {
+  var found = List<Moth>()
+  for sample in samples {
+    for moth in sample { found.push_unique(moth) }
+  }
+
+  found
+}
+
 fn expect_agreement(survey: Survey<Moth>, samples: [List<Moth>]) {
   counts = Moth.all.map(moth => recount(samples, moth))
   expect survey.samples == samples.size
   expect Moth.all.map(moth => survey.count(moth)) == counts
   expect survey.kinds() == counts.count(count => count > 0)
   expect survey.observations() == counts.sum()
+  expect survey.counts().keys() == order_of_discovery(samples)
 
   var rows = List<Row>()
   for times in 1..=samples.size {
