@@ -66,6 +66,7 @@ With n samples, f1 kinds seen once and f2 seen twice:
 ## What's proved
 These are proved for surveys of Text. The code is the same for other kinds, and is tested with Ints, a variant and a record.
 - An observation, a session or a merge adds exactly what it was given to each kind's count and to the totals. It's refused only for the reasons above, and then changes nothing.
+- Kinds are listed in the order of discovery. Those already seen keep their places, and new ones follow, in the order that the session or the other survey first had them.
 - The tally always says what a recount would, and adds up to exactly the kinds and observations recorded, including after merges.
 - `unseen()` follows the formula above, to within 1 part in 10^14 for rounding. It's above 0 exactly when there are at least two samples, a kind seen once, and another seen once or twice.
 - Richness is the kinds seen plus `unseen()`. It's finite, and never below the number of kinds seen.

@@ -20,6 +20,11 @@ pub type Counts<Kind: Key + Copy + Owned> {
   claim @tally.values().sum() == @by_kind.size
   claim @tally.entry_list().sum(row => row.key * row.value) == @total
 
+// The known kinds keep their places, and the new ones among `arrivals` follow in their own order.
+pub spec fn order_after<Kind: Key + Copy>(known: Map<Kind, Int>, arrivals: [Kind]) -> [Kind] {
+  known.keys() + arrivals.filter(kind => not known.has(kind))
+}
+
 pub fn Counts.new() -> Counts<Kind> {
   claim result.by_kind.is_empty() and result.total == 0
 
@@ -34,6 +39,8 @@ pub fn Counts.add(edit self, kind: Kind, times: Int) {
   claim @of(kind) == (old self).of(kind) + times
   claim every other: Kind { other == kind or @of(other) == (old self).of(other) }
   claim @total == old @total + times
+  claim @by_kind.keys()
+    == (old @by_kind).keys() + if (old @by_kind).has(kind) { [] } else { [kind] }
 
   edit count = @by_kind.get_or_insert(kind, 0)
   before = count
@@ -52,6 +59,7 @@ pub fn Counts.add_each(edit self, kinds: Set<Kind>) {
 
   claim every kind: Kind { @of(kind) == (old self).of(kind) + Int(kinds.has(kind)) }
   claim @total == old @total + kinds.size
+  claim @by_kind.keys() == order_after(old @by_kind, kinds.keys())
 
   for kind in kinds { @add(kind, 1) }
 }
@@ -61,6 +69,7 @@ pub fn Counts.merge(edit self, other: Counts<Kind>) {
 
   claim every kind: Kind { @of(kind) == (old self).of(kind) + other.of(kind) }
   claim @total == old @total + other.total
+  claim @by_kind.keys() == order_after(old @by_kind, other.by_kind.keys())
 
   for kind, count in other.by_kind {
     invariant @total + _rest.entry_list().sum(entry => entry.value) == old @total + other.total

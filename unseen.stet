@@ -4,7 +4,7 @@ pub module
 
 must not panic
 
-import ./counts { Counts }
+import ./counts { Counts, order_after }
 import ./estimates
 
 // Why a call was refused. The survey is then as it was before.
@@ -48,6 +48,10 @@ pub fn Survey.observe(edit self, kind: Kind, times: Int = 1) fails Problem {
     }
   }
 
+  claim if succeeds {
+    @counts().keys() == order_after((old self).counts(), if times > 0 { [kind] } else { [] })
+  }
+
   if times < 0 { fail :negative_count }
   if not @has_room(times, times) { fail :too_many }
   if times > 0 { @seen.add(kind, times) }
@@ -73,6 +77,10 @@ pub fn Survey.observe_session(edit self, kinds: [Kind]) fails Problem {
     }
   }
 
+  claim if succeeds {
+    @counts().keys() == order_after((old self).counts(), Set.of(kinds).keys())
+  }
+
   present = Set.of(kinds)
   if not @has_room(1, present.size) { fail :too_many }
   @seen.add_each(present)
@@ -90,6 +98,10 @@ pub fn Survey.merge(edit self, other: Survey<Kind>) fails Problem {
   claim if succeeds { @samples == samples and @observations() == observations }
   claim if succeeds {
     every kind: Kind { @count(kind) == (old self).count(kind) + other.count(kind) }
+  }
+
+  claim if succeeds {
+    @counts().keys() == order_after((old self).counts(), other.counts().keys())
   }
 
   if not @has_room(other.samples, other.seen.total) { fail :too_many }
