@@ -67,7 +67,7 @@ With n samples, f1 kinds seen once and f2 seen twice:
 These are proved for surveys of Text. The code is the same for other kinds, and is tested with Ints, a variant and a record.
 - An observation, a session or a merge adds exactly what it was given to each kind's count and to the totals. It's refused only for the reasons above, and then changes nothing.
 - Kinds are listed in the order of discovery. Those already seen keep their places, and new ones follow, in the order that the session or the other survey first had them.
-- The tally always says what a recount would, and adds up to exactly the kinds and observations recorded, including after merges.
+- The tally always says what a recount would, and adds up to exactly the kinds and observations recorded, including after merges. Its rows are rarest first, with no count repeated.
 - `unseen()` follows the formula above, to within 1 part in 10^14 for rounding. It's above 0 exactly when there are at least two samples, a kind seen once, and another seen once or twice.
 - Richness is the kinds seen plus `unseen()`. It's finite, and never below the number of kinds seen.
 - There's a gain exactly when there are at least two samples. It's from 0 to `unseen()`, never NaN, and 0 for no more samples. The proof can't see into the logarithm and the exponential, so the bounds hold because the code limits the share of `unseen()` to between 0 and 1 on every call.
@@ -75,6 +75,6 @@ These are proved for surveys of Text. The code is the same for other kinds, and 
 - Stopping is advised exactly when the minimum sample has been reached and the chance is below the threshold. It's never advised before the first sample.
 - No call panics, by overflow or otherwise, if it keeps within the run-time checks below and memory lasts.
 
-**Only tested:** the formula for the gain, that limiting its share never changes it, that it grows with effort, the order of the tally's rows, and that the estimates come near the truth for simulated populations.
+**Only tested:** the formula for the gain, that limiting its share never changes it, that it grows with effort, and that the estimates come near the truth for simulated populations.
 
 **Checked at run time,** with a panic: that a threshold is from 0 to 1, that `min_samples` is from 0 to 2^56, and that `more_samples` isn't negative. Test a threshold from outside with `Threshold.of(x)`. A survey holds at most 2^32 − 1 kinds, as a Map does.
