@@ -89,3 +89,18 @@ test "a merge that doesn't fit is refused whole" {
   expect north.merge(south) fails :too_many
   expect north.kinds() == 1 and north.samples == Int.max_value() - 2
 }
+
+test "a merge is refused if just its samples don't fit" {
+  var north = Survey<Text>.new(), south = Survey<Text>.new()
+  north.observe("starling", Int.max_value() - 1)
+  south.observe_session([])
+  north.merge(south)
+  expect north.merge(south) fails :too_many
+  expect north.samples == Int.max_value() and north.observations() == Int.max_value() - 1
+}
+
+test "a refusal says why" {
+  expect "{Problem.negative_count}" == "a count can't be negative"
+  expect "{Problem.too_many}"
+    == "a survey holds at most 9223372036854775807 samples, and as many observations"
+}
