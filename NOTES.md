@@ -15,7 +15,7 @@
 
 ## Other rules
 - A survey may mix single observations and sessions. A single observation is the same as a session of one kind.
-- Kinds are listed in the order they were discovered. A merge adds the other survey's new kinds after those.
+- Kinds are listed in the order they were discovered, which within a session is the order they're first listed. A merge adds the other survey's new kinds after those, in that survey's order.
 - Observing a kind 0 times is allowed, and doesn't make it seen. `kinds_seen(0)` is 0, and not an estimate of the unseen kinds.
 - A merge can't tell that two surveys share samples, and counts those twice.
 - The advice isn't final. A new kind after `:stop` can turn it back to `:keep_going`.

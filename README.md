@@ -39,7 +39,7 @@ A kind is any type that can be a Map's key and owns its data, such as a Text, an
 | `observe_session(kinds)` | Records one session as one sample. A kind counts once in it, however often it's listed. Record empty sessions too. |
 | `merge(other)` | Adds the samples of another survey. |
 | `samples`, `observations()`, `kinds()` | The totals so far. |
-| `count(kind)`, `counts()` | The count for one kind, or for all of them. |
+| `count(kind)`, `counts()` | The count for one kind, or for all of them in the order of discovery. |
 | `kinds_seen(times)`, `tally()` | How many kinds have one count, or a row for each count, rarest first. |
 | `chance_of_new()` | The chance that the next sample has a new kind. |
 | `chance_per_observation()` | The chance that the next observation is of a new kind. It only differs if there are sessions. |
@@ -73,8 +73,10 @@ These are proved for surveys of Text. The code is the same for other kinds, and 
 - There's a gain exactly when there are at least two samples. It's from 0 to `unseen()`, never NaN, and 0 for no more samples. The proof can't see into the logarithm and the exponential, so the bounds hold because the code limits the share of `unseen()` to between 0 and 1 on every call.
 - Both chances follow the formula above, and are from 0 to 1.
 - Stopping is advised exactly when the minimum sample has been reached and the chance is below the threshold. It's never advised before the first sample.
-- No call panics, by overflow or otherwise, if it keeps within the run-time checks below and memory lasts.
+- No call panics, if it passes the run-time checks below and memory lasts. The package has no unproved guards, so no count or total can overflow.
 
-**Only tested:** the formula for the gain, that limiting its share never changes it, that it grows with effort, and that the estimates come near the truth for simulated populations.
+**Only tested:**
+- That the gain follows the formula above and grows with effort, and that limiting its share never changes it. The proof alone would allow a gain that's always 0, so tests compare it with the formula on drawn surveys of up to 2^62 samples.
+- That the estimates come near the truth for simulated populations.
 
 **Checked at run time,** with a panic: that a threshold is from 0 to 1, that `min_samples` is from 0 to 2^56, and that `more_samples` isn't negative. Test a threshold from outside with `Threshold.of(x)`. A survey holds at most 2^32 − 1 kinds, as a Map does.
