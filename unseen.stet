@@ -23,8 +23,9 @@ Problem is Shown {
 // unit of effort: an observation that was made singly, or a whole session.
 pub type Survey<Kind: Key + Copy + Owned> { seen: Counts<Kind>, pub readonly samples: Int }
   claim @samples >= 0
-  // A sample counts each kind at most once.
-  claim every _, count in @seen.by_kind { count <= @samples }
+  // A sample counts each kind at most once. This goes by kind, as the methods' claims do, since a
+  // claim about the Map's entries can't be proved from theirs for every type of kind.
+  claim every kind: Kind { @seen.of(kind) <= @samples }
 
 pub fn Survey.new() -> Survey<Kind> {
   claim result.samples == 0 and result.observations() == 0 and result.kinds() == 0
