@@ -64,7 +64,7 @@ With n samples, f1 kinds seen once and f2 seen twice:
 - The chance is 0 whenever no kind has been seen just once, which easily happens early. So make `min_samples` at least 3 / `threshold`.
 
 ## What's proved
-These are proved for surveys of Text. The code is the same for other kinds, and is tested with Ints, a variant and a record.
+These are proved for surveys of Text, Int, u64, u8, one record and one variant. The code is the same for other kinds, and your own release proves the claims that it needs again for your type.
 - An observation, a session or a merge adds exactly what it was given to each kind's count and to the totals. It's refused only for the reasons above, and then changes nothing.
 - Kinds are listed in the order of discovery. Those already seen keep their places, and new ones follow, in the order that the session or the other survey first had them.
 - The tally always says what a recount would, and adds up to exactly the kinds and observations recorded, including after merges. Its rows are rarest first, with no count repeated.
@@ -78,5 +78,6 @@ These are proved for surveys of Text. The code is the same for other kinds, and 
 **Only tested:**
 - That the gain follows the formula above and grows with effort, and that limiting its share never changes it. The proof alone would allow a gain that's always 0, so tests compare it with the formula on drawn surveys of up to 2^62 samples.
 - That the estimates come near the truth for simulated populations.
+- That a program which adds the package can be released. test/release.sh tries one, whose kinds are u64.
 
-**Checked at run time,** with a panic: that a threshold is from 0 to 1, that `min_samples` is from 0 to 2^56, and that `more_samples` isn't negative. Test a threshold from outside with `Threshold.of(x)`. A survey holds at most 2^32 − 1 kinds, as a Map does.
+**Checked at run time,** with a panic: that a threshold is from 0 to 1, that `min_samples` is from 0 to 2^56, and that `more_samples` isn't negative. Test a threshold from outside with `Threshold.of(x)`. A survey holds at most 2^32 − 1 kinds, as a Map does. A kind of a recursive type, such as a tree, can run out of stack if it's nested very deeply, so a program that says `must not panic` can't use such a type.
