@@ -62,6 +62,8 @@ With n samples, f1 kinds seen once and f2 seen twice:
 - Richness tends to be low, since very rare kinds leave no trace. It isn't a guaranteed bound, and by chance it can be too high.
 - The gain levels off at `unseen()`, so it runs low beyond about twice your effort so far. With one kind seen once and none twice, both are 0 although the chance of a new kind isn't.
 - The chance is 0 whenever no kind has been seen just once, which easily happens early. So make `min_samples` at least 3 / `threshold`.
+- Stopping at the first `:stop` favors a chance that happens to be low. The true chance is then often above the threshold, and sometimes twice it, so leave a margin.
+- Don't restore a survey of sessions by passing its `counts()` to `observe`. That makes each sighting a sample, and the chance comes out too low. Replay the sessions.
 
 ## What's proved
 These are proved for surveys of Text, Int, u64, u8, one record and one variant. The code is the same for other kinds, and your own release proves the claims that it needs again for your type.
