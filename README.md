@@ -37,6 +37,7 @@ A kind is any type that can be a Map's key and owns its data, such as a Text, an
 |-|-|
 | `observe(kind, times = 1)` | Records single observations, each a sample. |
 | `observe_session(kinds)` | Records one session as one sample. A kind counts once in it, however often it's listed. Record empty sessions too. |
+| `observe_summary(sessions, counts)` | Records many sessions at once, just as merging them would. `counts` is a Map of how many of them each kind was seen in. A kind with a count of 0 isn't seen. |
 | `merge(other)` | Adds the samples of another survey. |
 | `samples`, `observations()`, `kinds()` | The totals so far. |
 | `count(kind)`, `counts()` | The count for one kind, or for all of them in the order of discovery. |
@@ -47,7 +48,15 @@ A kind is any type that can be a Map's key and owns its data, such as a Text, an
 | `expected_gain(more_samples)` | The new kinds expected from that many more samples. It's none until there are two samples. |
 | `advice(rule)` | `:too_early` before `min_samples`, then `:stop` while `chance_of_new()` is below `threshold`, and otherwise `:keep_going`. |
 
-The first three fail with a `Problem`, and change nothing, if `times` is negative or a total wouldn't fit in an Int. Recording a kind, every estimate and the advice take constant time on average, so you can ask after each sample. Memory grows with the number of kinds, and not with the observations.
+The first four can fail with a `Problem`, and then change nothing. If a call has several, it gives the first of these:
+
+| Problem | When |
+|-|-|
+| `:negative_count` | `times`, `sessions` or a summary's count is negative. |
+| `:count_above_sessions` | A summary has a count above its own number of sessions. |
+| `:too_many` | The samples or the observations wouldn't fit in an Int. |
+
+Recording a kind, every estimate and the advice take constant time on average, so you can ask after each sample. The time for a summary or a merge depends on the kinds that it brings, and not on the samples. Memory grows with the number of kinds, and not with the observations.
 
 ## The estimates
 With n samples, f1 kinds seen once and f2 seen twice:
@@ -63,12 +72,12 @@ With n samples, f1 kinds seen once and f2 seen twice:
 - The gain levels off at `unseen()`, so it runs low beyond about twice your effort so far. With one kind seen once and none twice, both are 0 although the chance of a new kind isn't.
 - The chance is 0 whenever no kind has been seen just once, which easily happens early. So make `min_samples` at least 3 / `threshold`.
 - Stopping at the first `:stop` favors a chance that happens to be low. The true chance is then often above the threshold, and sometimes twice it, so leave a margin.
-- Don't restore a survey of sessions by passing its `counts()` to `observe`. That makes each sighting a sample, and the chance comes out too low. Replay the sessions.
+- Don't restore a survey of sessions by passing its `counts()` to `observe`. That makes each sighting a sample, and the chance comes out too low. Use `observe_summary`.
 
 ## What's proved
 These are proved for surveys of Text, Int, u64, u8, one record and one variant. The code is the same for other kinds, and your own release proves the claims that it needs again for your type.
-- An observation, a session or a merge adds exactly what it was given to each kind's count and to the totals. It's refused only for the reasons above, and then changes nothing.
-- Kinds are listed in the order of discovery. Those already seen keep their places, and new ones follow, in the order that the session or the other survey first had them.
+- An observation, a session, a summary or a merge adds exactly what it was given to each kind's count and to the totals. It's refused only for the reasons above, and then changes nothing.
+- Kinds are listed in the order of discovery. Those already seen keep their places, and new ones follow, in the order that the session, the summary or the other survey first had them.
 - The tally always says what a recount would, and adds up to exactly the kinds and observations recorded, including after merges. Its rows are rarest first, with no count repeated.
 - `unseen()` follows the formula above, to within 1 part in 10^14 for rounding. It's above 0 exactly when there are at least two samples, a kind seen once, and another seen once or twice.
 - Richness is the kinds seen plus `unseen()`. It's finite, and never below the number of kinds seen.

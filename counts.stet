@@ -25,10 +25,45 @@ pub spec fn order_after<Kind: Key + Copy>(known: Map<Kind, Int>, arrivals: [Kind
   known.keys() + arrivals.filter(kind => not known.has(kind))
 }
 
+// The kinds whose counts are above 0, in their order.
+pub spec fn present_in<Kind: Key + Copy>(entries: [MapEntry<Kind, Int>]) -> [Kind] {
+  entries.filter(entry => entry.value > 0).map(entry => entry.key)
+}
+
 pub fn Counts.new() -> Counts<Kind> {
   claim result.by_kind.is_empty() and result.total == 0
 
   Counts { by_kind: Map(), tally: Map(), total: 0 }
+}
+
+// Leaves out the kinds whose counts are 0. It's none if the total wouldn't fit.
+pub fn Counts.from_map(counts: Map<Kind, Int>) -> Counts<Kind>? {
+  spec total = counts.values().sum()
+  spec present = present_in(counts.entry_list())
+
+  require counts.all((_, count) => count >= 0)
+
+  claim (result is none) == (total > Int.max_value())
+  claim if result is some(made) { made.total == total and made.by_kind.keys() == present }
+  claim if result is some(made) {
+    every kind: Kind { made.of(kind) == (counts.get(kind) else 0) }
+  }
+
+  var seen = Counts<Kind>.new()
+  for kind, count in counts {
+    invariant seen.total + _rest.entry_list().sum(entry => entry.value) == total
+    invariant seen.by_kind.keys() + present_in(_rest.entry_list()) == present
+    invariant every other: Kind {
+      seen.of(other) == if _rest.has(other) { 0 } else { counts.get(other) else 0 }
+    }
+
+    prove seen.of(kind) == 0
+    prove not seen.by_kind.has(kind)
+    if seen.total.checked_add(count) is none { return none }
+    if count > 0 { seen.add(kind, count) }
+  }
+
+  seen
 }
 
 pub fn Counts.of(self, kind: Kind) -> Int { @by_kind.get(kind) else 0 }

@@ -8,6 +8,7 @@ fn use_all<Kind: Key + Copy + Owned>(kind: Kind, session: [Kind], rule: StopRule
   var survey = Survey<Kind>.new()
   survey.observe(kind)
   survey.observe_session(session)
+  survey.observe_summary(survey.samples, survey.counts())
   survey.merge(survey)
   _ = (survey.count(kind), survey.counts().size, survey.tally())
   _ = (survey.chance_per_observation(), survey.richness(), survey.expected_gain(1))

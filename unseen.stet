@@ -4,17 +4,18 @@ pub module
 
 must not panic
 
-import ./counts { Counts, order_after }
+import ./counts { Counts, order_after, present_in }
 import ./estimates
 
 // Why a call was refused. The survey is then as it was before.
-pub type Problem = negative_count | too_many
+pub type Problem = negative_count | too_many | count_above_sessions
 
 Problem is Shown {
   fn text(self) -> Text {
     match self {
       :negative_count => "a count can't be negative"
       :too_many => "a survey holds at most {Int.max_value()} samples, and as many observations"
+      :count_above_sessions => "a count can't be above the summary's number of sessions"
     }
   }
 }
@@ -86,6 +87,44 @@ pub fn Survey.observe_session(edit self, kinds: [Kind]) fails Problem {
   if not @has_room(1, present.size) { fail :too_many }
   @seen.add_each(present)
   @samples += 1
+}
+
+// Records many sessions at once, from how many there were and how many of them each kind was seen
+// in, as `samples` and `counts()` give for a survey of sessions. The survey mustn't have any of
+// them already, since those would be counted twice.
+pub fn Survey.observe_summary(edit self, sessions: Int, counts: Map<Kind, Int>) fails Problem {
+  spec samples = old @samples + sessions
+  spec observations = (old self).observations() + counts.values().sum()
+
+  claim if sessions < 0 or any _, count in counts { count < 0 } {
+    fails :negative_count
+  } else if any _, count in counts { count > sessions } {
+    fails :count_above_sessions
+  } else if max(samples, observations) > Int.max_value() {
+    fails :too_many
+  } else {
+    succeeds
+  }
+
+  claim if fails { identical(self, old self) }
+  claim if succeeds { @samples == samples and @observations() == observations }
+  claim if succeeds {
+    every kind: Kind {
+      @count(kind) == (old self).count(kind) + (counts.get(kind) else 0)
+    }
+  }
+
+  claim if succeeds {
+    @counts().keys() == order_after((old self).counts(), present_in(counts.entry_list()))
+  }
+
+  if sessions < 0 or counts.any((_, count) => count < 0) { fail :negative_count }
+  if counts.any((_, count) => count > sessions) { fail :count_above_sessions }
+
+  summary = Counts<Kind>.from_map(counts) else fail :too_many
+  if not @has_room(sessions, summary.total) { fail :too_many }
+  @seen.merge(summary)
+  @samples += sessions
 }
 
 // Adds another survey's samples to this one's. The two mustn't share any samples, since those

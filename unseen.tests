@@ -103,4 +103,6 @@ test "a refusal says why" {
   expect "{Problem.negative_count}" == "a count can't be negative"
   expect "{Problem.too_many}"
     == "a survey holds at most 9223372036854775807 samples, and as many observations"
+  expect "{Problem.count_above_sessions}"
+    == "a count can't be above the summary's number of sessions"
 }

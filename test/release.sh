@@ -1,6 +1,7 @@
 #!/bin/sh
 # Adds the package to a new program, as README.md says to, and releases that program. Its release
-# proves the package's claims again for its own type of kind, without the proofs saved here.
+# proves the package's claims again for its own type of kind, without the proofs saved here. It
+# does so only for the calls that the program makes, so this one makes them all.
 set -eu
 
 package=$PWD
@@ -12,14 +13,26 @@ cd "$work/app"
 stet add "$package" field/unseen
 
 cat > src/main.stet <<'END'
-import field/unseen { Survey }
+import field/unseen { StopRule, Survey }
 
 fn main() {
   var crash_hashes = Survey<u64>.new()
   crash_hashes.observe_session([1, 2])
   Console.print("{crash_hashes.richness()}")
+
+  crash_hashes.observe_summary(crash_hashes.samples, crash_hashes.counts())
+  crash_hashes.merge(crash_hashes)
+  Console.print("{crash_hashes.count(1)} {crash_hashes.tally().size}")
+
+  var singly = Survey<u64>.new()
+  singly.observe(1)
+  Console.print("{singly.chance_per_observation()} {singly.expected_gain(1) is none}")
+  Console.print("{singly.advice(StopRule { min_samples: 1, threshold: 0.5 })}")
 }
 END
 
 stet release
-test "$(out/main)" = 2
+test "$(out/main)" = "2
+4 1
+1 true
+keep_going"

@@ -4,7 +4,12 @@ import unseen { Row, Survey }
 // With only five, samples often have a kind in common.
 type Moth = hawk | tiger | ermine | carpet | pug
 type Times = Int where 0 <= it <= 4
-type Step = observe(Moth, Times) | session(List<Moth>) | merge(List<List<Moth>>)
+
+type Step =
+  | observe(Moth, Times)
+  | session(List<Moth>)
+  | merge(List<List<Moth>>)
+  | summary(List<List<Moth>>)
 
 fn survey_of(sessions: [List<Moth>]) -> Survey<Moth> {
   var survey = Survey<Moth>.new()
@@ -21,6 +26,12 @@ fn order_of_discovery(samples: [List<Moth>]) -> List<Moth> {
   }
 
   found
+}
+
+// The moths that no session had come first, with counts of 0.
+fn summary_of(sessions: [List<Moth>]) -> Map<Moth, Int> {
+  absent = Moth.all.filter(moth => recount(sessions, moth) == 0)
+  Map.of(absent + order_of_discovery(sessions), moth => (moth, recount(sessions, moth)))
 }
 
 fn expect_agreement(survey: Survey<Moth>, samples: [List<Moth>]) {
@@ -55,6 +66,10 @@ test "a survey agrees with a recount of its samples" (steps: List<Step>) {
       }
       :merge(sessions) => {
         survey.merge(survey_of(sessions))
+        samples.extend(sessions)
+      }
+      :summary(sessions) => {
+        survey.observe_summary(sessions.size, summary_of(sessions))
         samples.extend(sessions)
       }
     }
