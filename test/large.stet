@@ -3,29 +3,51 @@
 import unseen { Row, StopRule, Survey }
 
 const kinds = 1_000_000
+const never_stop = StopRule { min_samples: 1000, threshold: 0.0 }
 
-fn main() -> u8 {
-  rule = StopRule { min_samples: 1000, threshold: 0.0 }
-
-  // Kind k is seen k % 4 + 1 times singly, and once in a session.
-  var singly = Survey<Text>.new(), by_session = Survey<Text>.new()
+// Kind k is in k % 4 + 1 samples, which each have just that kind.
+fn uneven_survey(by_session: Bool) -> Survey<Text> {
+  var survey = Survey<Text>.new()
   for round in 0..4 {
     for kind in 0..kinds {
-      if kind % 4 >= round { singly.observe("kind {kind}") }
-      if singly.advice(rule) is :stop { return 1 }
+      if kind % 4 < round { continue }
+      name = "kind {kind}"
+      if by_session { survey.observe_session([name]) } else { survey.observe(name) }
+      if survey.advice(never_stop) is :stop { panic("a threshold of 0 advised stopping") }
     }
   }
 
+  survey
+}
+
+// A quarter of the kinds should have each count from `rarest` to `rarest` + 3.
+fn check_tally(survey: Survey<Text>, rarest: Int) {
+  expected = List.filled_by(4, at => Row { times: at + rarest, kinds: kinds / 4 })
+  if survey.tally() != expected or survey.richness() != F64(kinds) {
+    panic("wrong tally or richness: {survey.tally()}, {survey.richness()}")
+  }
+}
+
+fn check_single_observations() {
+  var survey = uneven_survey(by_session: false), each_once = Survey<Text>.new()
+  for kind in 0..kinds { each_once.observe("kind {kind}") }
+  survey.merge(each_once)
+  check_tally(survey, 2)
+}
+
+fn check_sessions() {
+  var survey = uneven_survey(by_session: true), each_once = Survey<Text>.new()
   for first in 0..kinds by 1000 {
-    by_session.observe_session(List.filled_by(2000, at => "kind {first + at / 2}"))
+    each_once.observe_session(List.filled_by(2000, at => "kind {first + at / 2}"))
   }
 
-  singly.merge(by_session)
-  expected = List.filled_by(4, at => Row { times: at + 2, kinds: kinds / 4 })
-  if singly.tally() != expected or singly.richness() != F64(kinds) {
-    Log.line("wrong tally or richness: {singly.tally()}, {singly.richness()}")
-    return 1
-  }
+  survey.merge(each_once)
+  check_tally(survey, 2)
+  survey.observe_summary(1 << 62, each_once.counts())
+  check_tally(survey, 3)
+}
 
-  0
+fn main() {
+  check_single_observations()
+  check_sessions()
 }

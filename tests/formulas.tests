@@ -62,21 +62,33 @@ test "the smallest surveys follow the formulas" {
   expect_formulas_singly([each(0..4), each(0..4), each(0..4)], 2)
 }
 
-test "sessions merged with single observations follow the formulas" (
-  sessions: List<List<Kind>>,
-  singles: List<Kind>,
+fn expect_formulas_for_samples(survey: Survey<Int>, samples: [List<Kind>], effort: Effort) {
+  counts = List.filled_by(20, kind => samples.count(sample => sample.has(kind)))
+  expect_formulas(survey, counts, samples.size, effort)
+}
+
+test "sessions follow the formulas, before and after a merge" (
+  first: List<List<Kind>>,
+  second: List<List<Kind>>,
   effort: Effort,
 ) {
-  var survey = Survey<Int>.new(), singly = Survey<Int>.new()
-  for session in sessions { survey.observe_session(session) }
-  var counts = List.filled_by(20, kind => sessions.count(session => session.has(kind)))
-  expect_formulas(survey, counts, sessions.size, effort)
+  var survey = Survey<Int>.new(), other = Survey<Int>.new()
+  for session in first { survey.observe_session(session) }
+  expect_formulas_for_samples(survey, first, effort)
 
-  for kind in singles {
-    singly.observe(kind)
-    counts[kind] += 1
-  }
+  for session in second { other.observe_session(session) }
+  survey.merge(other)
+  expect_formulas_for_samples(survey, first + second, effort)
+}
 
-  survey.merge(singly)
-  expect_formulas(survey, counts, sessions.size + singles.size, effort)
+test "merged single observations follow the formulas" (
+  first: List<Kind>,
+  second: List<Kind>,
+  effort: Effort,
+) {
+  var survey = Survey<Int>.new(), other = Survey<Int>.new()
+  for kind in first { survey.observe(kind) }
+  for kind in second { other.observe(kind) }
+  survey.merge(other)
+  expect_formulas_for_samples(survey, (first + second).map(kind => [kind]), effort)
 }

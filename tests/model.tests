@@ -5,11 +5,41 @@ import unseen { Row, Survey }
 type Moth = hawk | tiger | ermine | carpet | pug
 type Times = Int where 0 <= it <= 4
 
-type Step =
-  | observe(Moth, Times)
-  | session(List<Moth>)
-  | merge(List<List<Moth>>)
-  | summary(List<List<Moth>>)
+type SingleStep = observe(Moth, Times) | merge(List<Moth>)
+type SessionStep = session(List<Moth>) | merge(List<List<Moth>>) | summary(List<List<Moth>>)
+
+fn SingleStep.apply(self, edit survey: Survey<Moth>) {
+  match self {
+    :observe(moth, times) => survey.observe(moth, times)
+    :merge(moths) => {
+      var other = Survey<Moth>.new()
+      for moth in moths { other.observe(moth) }
+      survey.merge(other)
+    }
+  }
+}
+
+fn SingleStep.samples(self) -> List<List<Moth>> {
+  match self {
+    :observe(moth, times) => List.filled(times, [moth])
+    :merge(moths) => moths.map(moth => [moth])
+  }
+}
+
+fn SessionStep.apply(self, edit survey: Survey<Moth>) {
+  match self {
+    :session(moths) => survey.observe_session(moths)
+    :merge(sessions) => survey.merge(survey_of(sessions))
+    :summary(sessions) => survey.observe_summary(sessions.size, summary_of(sessions))
+  }
+}
+
+fn SessionStep.samples(self) -> List<List<Moth>> {
+  match self {
+    :session(moths) => [moths]
+    :merge(sessions) | :summary(sessions) => sessions
+  }
+}
 
 fn survey_of(sessions: [List<Moth>]) -> Survey<Moth> {
   var survey = Survey<Moth>.new()
@@ -52,28 +82,22 @@ fn expect_agreement(survey: Survey<Moth>, samples: [List<Moth>]) {
   expect survey.tally() == rows
 }
 
-test "a survey agrees with a recount of its samples" (steps: List<Step>) {
+test "a survey of single observations agrees with a recount of its samples" (
+  steps: List<SingleStep>,
+) {
   var survey = Survey<Moth>.new(), samples = List<List<Moth>>()
   for step in steps {
-    match step {
-      :observe(moth, times) => {
-        survey.observe(moth, times)
-        for _ in 0..times { samples.push([moth]) }
-      }
-      :session(moths) => {
-        survey.observe_session(moths)
-        samples.push(moths)
-      }
-      :merge(sessions) => {
-        survey.merge(survey_of(sessions))
-        samples.extend(sessions)
-      }
-      :summary(sessions) => {
-        survey.observe_summary(sessions.size, summary_of(sessions))
-        samples.extend(sessions)
-      }
-    }
+    step.apply(edit survey)
+    samples.extend(step.samples())
+    expect_agreement(survey, samples)
+  }
+}
 
+test "a survey of sessions agrees with a recount of its samples" (steps: List<SessionStep>) {
+  var survey = Survey<Moth>.new(), samples = List<List<Moth>>()
+  for step in steps {
+    step.apply(edit survey)
+    samples.extend(step.samples())
     expect_agreement(survey, samples)
   }
 }
