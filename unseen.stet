@@ -20,19 +20,31 @@ Problem is Shown {
   }
 }
 
+// What a survey's samples are. Nothing says how many single observations a session is worth, so
+// no survey holds both.
+pub type Sort = single_observations | sessions
+
 // What has been seen so far. A Kind is any type that can be a Map's key. A sample is one
 // unit of effort: an observation that was made singly, or a whole session.
-pub type Survey<Kind: Key + Copy + Owned> { seen: Counts<Kind>, pub readonly samples: Int }
+pub type Survey<Kind: Key + Copy + Owned> {
+  seen: Counts<Kind>,
+  pub readonly samples: Int,
+  pub readonly sort: Sort?,
+}
   claim @samples >= 0
   // A sample counts each kind at most once. This goes by kind, as the methods' claims do, since a
   // claim about the Map's entries can't be proved from theirs for every type of kind.
   claim every kind: Kind { @seen.of(kind) <= @samples }
+  // The first sample settles the sort, and no call changes it after that.
+  claim (@sort is none) == (@samples == 0)
+  claim every method { old @sort is none or @sort == old @sort }
+  claim if @sort == :single_observations { @samples == @seen.total }
 
 pub fn Survey.new() -> Survey<Kind> {
   claim result.samples == 0 and result.observations() == 0 and result.kinds() == 0
   claim every kind: Kind { result.count(kind) == 0 }
 
-  Survey { seen: Counts.new(), samples: 0 }
+  Survey { seen: Counts.new(), samples: 0, sort: none }
 }
 
 // Records a kind that was observed singly. Each of the `times` is a sample of its own.
@@ -40,6 +52,7 @@ pub fn Survey.observe(edit self, kind: Kind, times: Int = 1) fails Problem {
   claim fails
     == (times < 0 or max(old @samples, (old self).observations()) + times > Int.max_value())
   claim if fails { identical(self, old self) }
+  claim if succeeds and times > 0 { @sort == :single_observations }
   claim if succeeds {
     @samples == old @samples + times and @observations() == (old self).observations() + times
   }
@@ -56,8 +69,10 @@ pub fn Survey.observe(edit self, kind: Kind, times: Int = 1) fails Problem {
 
   if times < 0 { fail :negative_count }
   if not @has_room(times, times) { fail :too_many }
-  if times > 0 { @seen.add(kind, times) }
+  if times == 0 { return }
+  @seen.add(kind, times)
   @samples += times
+  @sort = :single_observations
 }
 
 // Records one sampling session, such as a fuzzing run or a night's trapping, as one sample. A kind
@@ -69,6 +84,7 @@ pub fn Survey.observe_session(edit self, kinds: [Kind]) fails Problem {
   claim fails
     == (old @samples == Int.max_value() or (old self).observations() + added > Int.max_value())
   claim if fails { identical(self, old self) }
+  claim if succeeds { @sort == :sessions }
   claim if succeeds {
     @samples == old @samples + 1 and @observations() == (old self).observations() + added
   }
@@ -87,6 +103,7 @@ pub fn Survey.observe_session(edit self, kinds: [Kind]) fails Problem {
   if not @has_room(1, present.size) { fail :too_many }
   @seen.add_each(present)
   @samples += 1
+  @sort = :sessions
 }
 
 // Records many sessions at once, from how many there were and how many of them each kind was seen
@@ -107,6 +124,7 @@ pub fn Survey.observe_summary(edit self, sessions: Int, counts: Map<Kind, Int>) 
   }
 
   claim if fails { identical(self, old self) }
+  claim if succeeds and sessions > 0 { @sort == :sessions }
   claim if succeeds { @samples == samples and @observations() == observations }
   claim if succeeds {
     every kind: Kind {
@@ -125,6 +143,7 @@ pub fn Survey.observe_summary(edit self, sessions: Int, counts: Map<Kind, Int>) 
   if not @has_room(sessions, summary.total) { fail :too_many }
   @seen.merge(summary)
   @samples += sessions
+  if sessions > 0 { @sort = :sessions }
 }
 
 // Adds another survey's samples to this one's. The two mustn't share any samples, since those
@@ -135,6 +154,7 @@ pub fn Survey.merge(edit self, other: Survey<Kind>) fails Problem {
 
   claim fails == (max(samples, observations) > Int.max_value())
   claim if fails { identical(self, old self) }
+  claim if succeeds and other.samples > 0 { @sort == other.sort }
   claim if succeeds { @samples == samples and @observations() == observations }
   claim if succeeds {
     every kind: Kind { @count(kind) == (old self).count(kind) + other.count(kind) }
@@ -147,6 +167,7 @@ pub fn Survey.merge(edit self, other: Survey<Kind>) fails Problem {
   if not @has_room(other.samples, other.seen.total) { fail :too_many }
   @seen.merge(other.seen)
   @samples += other.samples
+  @sort = other.sort else @sort
 }
 
 fn Survey.has_room(self, samples: Int, observations: Int) -> Bool {
