@@ -1,7 +1,7 @@
 # Notes
 
 ## Open questions about the spec
-- **May one survey mix single observations and sessions?** It may, and a single observation is the same as a session of one kind. That can advise stopping too soon: after 1,000 single sightings of one kind and 30 sessions that each found a new kind, the chance is given as 3%, where the sessions alone give 100%. The alternative is to refuse the mix, in merges too.
+None.
 
 ## Rules that must always hold
 1. Every observation I feed in is counted exactly once, under its own kind, and a call that's refused changes nothing.
@@ -11,6 +11,7 @@
 5. I'm told to stop only when I have my minimum sample and the chance of novelty is below my threshold, and then I am told.
 6. Estimates make sense: a chance is from 0 to 1, and the gain from more effort is never negative or more than the kinds thought to remain.
 7. A survey that I rebuild from its sort, its counts and its number of samples gives every answer that the original does, then and after any further calls.
+8. No survey ever holds both single observations and sessions.
 
 ## Other rules
 - A kind counts once in a session, however often it turns up. Sightings within a session come in clumps, and counting each would make a rare kind look well known.
@@ -20,8 +21,10 @@
 - The gain's bounds may rest on the limit in the code.
 - A kind has to be able to be a Map's key. The user converts a float, a Set or a Map first, to its `bits()` or a sorted list.
 - Neither a merge nor a summary looks for shared samples, so those are counted twice.
+- A survey's first sample settles its sort, and an empty session is a sample. A call that's refused, or that adds no samples, settles nothing. An empty survey takes the sort of one that's merged into it.
+- Any call that would add samples of the other sort is refused as a mix. A call that adds no samples is never a mix.
 - A summary is refused whole if its number of sessions or a count is negative, or, with a problem of its own, if a count is above its number of sessions. Its time depends on its kinds, and not on its sessions.
-- Where a call has several problems, the first of these is given: a negative number, a count above the sessions, a total that wouldn't fit.
+- Where a call has several problems, the first of these is given: a negative number, a count above the sessions, a mix, a total that wouldn't fit.
 - Kinds are listed in the order they were discovered, which within a session is the order they're first listed. A merge or a summary adds its new kinds after those, in its own order.
 - Observing a kind 0 times, or giving it a count of 0 in a summary, is allowed, and doesn't make it seen. `kinds_seen(0)` is 0, and not an estimate of the unseen kinds.
 - The advice isn't final. A new kind after `:stop` can turn it back to `:keep_going`.

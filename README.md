@@ -31,7 +31,7 @@ fn main() {
 [demo/main.stet](demo/main.stet) is a longer program, in which two testers record fuzzing sessions and merge their results.
 
 ## Calls
-A kind is any type that can be a Map's key and owns its data, such as a Text, an Int, a variant or a record. A **sample** is one unit of effort: a single observation, or a whole session.
+A kind is any type that can be a Map's key and owns its data, such as a Text, an Int, a variant or a record. A **sample** is one unit of effort: a single observation, or a whole session. A survey holds just one of those two **sorts**, since nothing says how many single observations a session is worth. Its first sample settles which, even if that's an empty session or comes from a merge.
 
 | Call | What it does |
 |-|-|
@@ -39,6 +39,7 @@ A kind is any type that can be a Map's key and owns its data, such as a Text, an
 | `observe_session(kinds)` | Records one session as one sample. A kind counts once in it, however often it's listed. Record empty sessions too. |
 | `observe_summary(sessions, counts)` | Records many sessions at once, just as merging them would. `counts` is a Map of how many of them each kind was seen in. A kind with a count of 0 isn't seen. |
 | `merge(other)` | Adds the samples of another survey. |
+| `sort` | `:single_observations` or `:sessions`, or none before the first sample. |
 | `samples`, `observations()`, `kinds()` | The totals so far. |
 | `count(kind)`, `counts()` | The count for one kind, or for all of them in the order of discovery. |
 | `kinds_seen(times)`, `tally()` | How many kinds have one count, or a row for each count, rarest first. |
@@ -54,6 +55,7 @@ The first four can fail with a `Problem`, and then change nothing. If a call has
 |-|-|
 | `:negative_count` | `times`, `sessions` or a summary's count is negative. |
 | `:count_above_sessions` | A summary has a count above its own number of sessions. |
+| `:mixed_sorts` | The call would add samples of the other sort. One that adds no samples is never a mix. |
 | `:too_many` | The samples or the observations wouldn't fit in an Int. |
 
 Recording a kind, every estimate and the advice take constant time on average, so you can ask after each sample. The time for a summary or a merge depends on the kinds that it brings, and not on the samples. Memory grows with the number of kinds, and not with the observations.
@@ -67,7 +69,7 @@ With n samples, f1 kinds seen once and f2 seen twice:
 | Unseen kinds, f0 (Chao1, or Chao2 for sessions) | (n − 1)/n × f1² / (2 f2), or (n − 1)/n × f1 (f1 − 1) / 2 if f2 is 0 |
 | Gain from m more samples (Chao and others, 2014) | f0 × (1 − (1 − f1 / (n f0 + f1))^m), or 0 if f0 is 0 |
 
-- They suppose that samples are independent, of about equal effort, and from a population that isn't changing. So keep a survey to either single observations or similar sessions. A fuzzer that learns as it goes may find more than they predict.
+- They suppose that samples are independent, of about equal effort, and from a population that isn't changing. So keep a survey's sessions similar. A fuzzer that learns as it goes may find more than they predict.
 - Richness tends to be low, since very rare kinds leave no trace. It isn't a guaranteed bound, and by chance it can be too high.
 - The gain levels off at `unseen()`, so it runs low beyond about twice your effort so far. With one kind seen once and none twice, both are 0 although the chance of a new kind isn't.
 - The chance is 0 whenever no kind has been seen just once, which easily happens early. So make `min_samples` at least 3 / `threshold`.
@@ -76,7 +78,8 @@ With n samples, f1 kinds seen once and f2 seen twice:
 
 ## What's proved
 These are proved for surveys of Text, Int, u64, u8, one record and one variant. The code is the same for other kinds, and your own release proves the claims that it needs again for your type.
-- An observation, a session, a summary or a merge adds exactly what it was given to each kind's count and to the totals. It's refused only for the reasons above, and then changes nothing.
+- An observation, a session, a summary or a merge adds exactly what it was given to each kind's count and to the totals. It's refused exactly for the reasons above, with the first that applies, and then changes nothing.
+- No survey holds both sorts. It has a sort exactly when it has a sample, each call that adds samples leaves it with their sort, and no call changes a sort that's settled.
 - Kinds are listed in the order of discovery. Those already seen keep their places, and new ones follow, in the order that the session, the summary or the other survey first had them.
 - The tally always says what a recount would, and adds up to exactly the kinds and observations recorded, including after merges. Its rows are rarest first, with no count repeated.
 - `unseen()` follows the formula above, to within 1 part in 10^14 for rounding. It's above 0 exactly when there are at least two samples, a kind seen once, and another seen once or twice.

@@ -8,7 +8,7 @@ import ./counts { Counts, order_after, present_in }
 import ./estimates
 
 // Why a call was refused. The survey is then as it was before.
-pub type Problem = negative_count | too_many | count_above_sessions
+pub type Problem = negative_count | too_many | count_above_sessions | mixed_sorts
 
 Problem is Shown {
   fn text(self) -> Text {
@@ -16,6 +16,7 @@ Problem is Shown {
       :negative_count => "a count can't be negative"
       :too_many => "a survey holds at most {Int.max_value()} samples, and as many observations"
       :count_above_sessions => "a count can't be above the summary's number of sessions"
+      :mixed_sorts => "a survey can't hold both single observations and sessions"
     }
   }
 }
@@ -38,7 +39,8 @@ pub type Survey<Kind: Key + Copy + Owned> {
   // The first sample settles the sort, and no call changes it after that.
   claim (@sort is none) == (@samples == 0)
   claim every method { old @sort is none or @sort == old @sort }
-  claim if @sort == :single_observations { @samples == @seen.total }
+  // Only a session can be more or less than one observation.
+  claim if @sort != :sessions { @samples == @seen.total }
 
 pub fn Survey.new() -> Survey<Kind> {
   claim result.samples == 0 and result.observations() == 0 and result.kinds() == 0
@@ -49,8 +51,16 @@ pub fn Survey.new() -> Survey<Kind> {
 
 // Records a kind that was observed singly. Each of the `times` is a sample of its own.
 pub fn Survey.observe(edit self, kind: Kind, times: Int = 1) fails Problem {
-  claim fails
-    == (times < 0 or max(old @samples, (old self).observations()) + times > Int.max_value())
+  claim if times < 0 {
+    fails :negative_count
+  } else if times > 0 and old @sort == :sessions {
+    fails :mixed_sorts
+  } else if max(old @samples, (old self).observations()) + times > Int.max_value() {
+    fails :too_many
+  } else {
+    succeeds
+  }
+
   claim if fails { identical(self, old self) }
   claim if succeeds and times > 0 { @sort == :single_observations }
   claim if succeeds {
@@ -68,8 +78,9 @@ pub fn Survey.observe(edit self, kind: Kind, times: Int = 1) fails Problem {
   }
 
   if times < 0 { fail :negative_count }
-  if not @has_room(times, times) { fail :too_many }
   if times == 0 { return }
+  if @would_mix(:single_observations) { fail :mixed_sorts }
+  if not @has_room(times, times) { fail :too_many }
   @seen.add(kind, times)
   @samples += times
   @sort = :single_observations
@@ -81,8 +92,14 @@ pub fn Survey.observe(edit self, kind: Kind, times: Int = 1) fails Problem {
 pub fn Survey.observe_session(edit self, kinds: [Kind]) fails Problem {
   spec added = Set.of(kinds).size
 
-  claim fails
-    == (old @samples == Int.max_value() or (old self).observations() + added > Int.max_value())
+  claim if old @sort == :single_observations {
+    fails :mixed_sorts
+  } else if old @samples == Int.max_value() or (old self).observations() + added > Int.max_value() {
+    fails :too_many
+  } else {
+    succeeds
+  }
+
   claim if fails { identical(self, old self) }
   claim if succeeds { @sort == :sessions }
   claim if succeeds {
@@ -99,6 +116,7 @@ pub fn Survey.observe_session(edit self, kinds: [Kind]) fails Problem {
     @counts().keys() == order_after((old self).counts(), Set.of(kinds).keys())
   }
 
+  if @would_mix(:sessions) { fail :mixed_sorts }
   present = Set.of(kinds)
   if not @has_room(1, present.size) { fail :too_many }
   @seen.add_each(present)
@@ -117,6 +135,8 @@ pub fn Survey.observe_summary(edit self, sessions: Int, counts: Map<Kind, Int>) 
     fails :negative_count
   } else if any _, count in counts { count > sessions } {
     fails :count_above_sessions
+  } else if sessions > 0 and old @sort == :single_observations {
+    fails :mixed_sorts
   } else if max(samples, observations) > Int.max_value() {
     fails :too_many
   } else {
@@ -138,6 +158,7 @@ pub fn Survey.observe_summary(edit self, sessions: Int, counts: Map<Kind, Int>) 
 
   if sessions < 0 or counts.any((_, count) => count < 0) { fail :negative_count }
   if counts.any((_, count) => count > sessions) { fail :count_above_sessions }
+  if sessions > 0 and @would_mix(:sessions) { fail :mixed_sorts }
 
   summary = Counts<Kind>.from_map(counts) else fail :too_many
   if not @has_room(sessions, summary.total) { fail :too_many }
@@ -152,7 +173,14 @@ pub fn Survey.merge(edit self, other: Survey<Kind>) fails Problem {
   spec samples = old @samples + other.samples
   spec observations = (old self).observations() + other.observations()
 
-  claim fails == (max(samples, observations) > Int.max_value())
+  claim if old @samples > 0 and other.samples > 0 and old @sort != other.sort {
+    fails :mixed_sorts
+  } else if max(samples, observations) > Int.max_value() {
+    fails :too_many
+  } else {
+    succeeds
+  }
+
   claim if fails { identical(self, old self) }
   claim if succeeds and other.samples > 0 { @sort == other.sort }
   claim if succeeds { @samples == samples and @observations() == observations }
@@ -164,11 +192,14 @@ pub fn Survey.merge(edit self, other: Survey<Kind>) fails Problem {
     @counts().keys() == order_after((old self).counts(), other.counts().keys())
   }
 
+  if other.sort is some(sort) and @would_mix(sort) { fail :mixed_sorts }
   if not @has_room(other.samples, other.seen.total) { fail :too_many }
   @seen.merge(other.seen)
   @samples += other.samples
   @sort = other.sort else @sort
 }
+
+fn Survey.would_mix(self, sort: Sort) -> Bool { @sort is some(held) and held != sort }
 
 fn Survey.has_room(self, samples: Int, observations: Int) -> Bool {
   @samples.checked_add(samples) is not none and @seen.total.checked_add(observations) is not none

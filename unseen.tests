@@ -136,4 +136,5 @@ test "a refusal says why" {
     == "a survey holds at most 9223372036854775807 samples, and as many observations"
   expect "{Problem.count_above_sessions}"
     == "a count can't be above the summary's number of sessions"
+  expect "{Problem.mixed_sorts}" == "a survey can't hold both single observations and sessions"
 }

@@ -1,5 +1,5 @@
 // Compares a survey with a plain list of all its samples, which is recounted after each step.
-import unseen { Row, Survey }
+import unseen { Row, Sort, Survey }
 
 // With only five, samples often have a kind in common.
 type Moth = hawk | tiger | ermine | carpet | pug
@@ -7,6 +7,7 @@ type Times = Int where 0 <= it <= 4
 
 type SingleStep = observe(Moth, Times) | merge(List<Moth>)
 type SessionStep = session(List<Moth>) | merge(List<List<Moth>>) | summary(List<List<Moth>>)
+type Step = singly(SingleStep) | by_session(SessionStep)
 
 fn SingleStep.apply(self, edit survey: Survey<Moth>) {
   match self {
@@ -38,6 +39,13 @@ fn SessionStep.samples(self) -> List<List<Moth>> {
   match self {
     :session(moths) => [moths]
     :merge(sessions) | :summary(sessions) => sessions
+  }
+}
+
+fn Step.apply(self, edit survey: Survey<Moth>) {
+  match self {
+    :singly(step) => step.apply(edit survey)
+    :by_session(step) => step.apply(edit survey)
   }
 }
 
@@ -98,6 +106,28 @@ test "a survey of sessions agrees with a recount of its samples" (steps: List<Se
   for step in steps {
     step.apply(edit survey)
     samples.extend(step.samples())
+    expect_agreement(survey, samples)
+  }
+}
+
+test "a survey takes just the samples that are of its first sample's sort" (steps: List<Step>) {
+  var survey = Survey<Moth>.new(), samples = List<List<Moth>>(), sorts = List<Sort>()
+  for step in steps {
+    (sort, added) = match step {
+      :singly(single) => (Sort.single_observations, single.samples())
+      :by_session(session) => (Sort.sessions, session.samples())
+    }
+
+    all_sorts = sorts + List.filled(added.size, sort)
+    if all_sorts.has(:single_observations) and all_sorts.has(:sessions) {
+      expect step.apply(edit survey) fails :mixed_sorts
+    } else {
+      step.apply(edit survey)
+      samples.extend(added)
+      sorts = all_sorts
+    }
+
+    expect survey.sort == sorts.first()
     expect_agreement(survey, samples)
   }
 }
