@@ -60,6 +60,27 @@ The first four can fail with a `Problem`, and then change nothing. If a call has
 
 Recording a kind, every estimate and the advice take constant time on average, so you can ask after each sample. The time for a summary or a merge depends on the kinds that it brings, and not on the samples. Memory grows with the number of kinds, and not with the observations.
 
+## Carrying on later
+Store a survey's `sort`, its `counts()` in their order, and its `samples`. This rebuilds it from those:
+
+```stet
+import field/unseen { Sort, Survey }
+
+fn rebuild(sort: Sort?, counts: Map<Text, Int>, samples: Int) -> Survey<Text> {
+  var survey = Survey<Text>.new()
+  if sort == :sessions {
+    survey.observe_summary(samples, counts)
+  } else {
+    for kind, count in counts { survey.observe(kind, count) }
+  }
+
+  survey
+}
+```
+
+- Don't pass the `counts()` of a survey of sessions to `observe`. That makes each sighting a sample, and the chance comes out too low.
+- Don't count samples twice, by a merge or a summary. Neither looks for samples that the survey already has, so kinds seen once would seem to have been seen twice, which can advise stopping too soon.
+
 ## The estimates
 With n samples, f1 kinds seen once and f2 seen twice:
 
@@ -74,12 +95,12 @@ With n samples, f1 kinds seen once and f2 seen twice:
 - The gain levels off at `unseen()`, so it runs low beyond about twice your effort so far. With one kind seen once and none twice, both are 0 although the chance of a new kind isn't.
 - The chance is 0 whenever no kind has been seen just once, which easily happens early. So make `min_samples` at least 3 / `threshold`.
 - Stopping at the first `:stop` favors a chance that happens to be low. The true chance is then often above the threshold, and sometimes twice it, so leave a margin.
-- Don't restore a survey of sessions by passing its `counts()` to `observe`. That makes each sighting a sample, and the chance comes out too low. Use `observe_summary`.
 
 ## What's proved
 These are proved for surveys of Text, Int, u64, u8, one record and one variant. The code is the same for other kinds, and your own release proves the claims that it needs again for your type.
 - An observation, a session, a summary or a merge adds exactly what it was given to each kind's count and to the totals. It's refused exactly for the reasons above, with the first that applies, and then changes nothing.
 - No survey holds both sorts. It has a sort exactly when it has a sample, each call that adds samples leaves it with their sort, and no call changes a sort that's settled.
+- Rebuilding a survey as above is never refused, and the result gives every answer that the original does, then and after any further calls. That includes refusals, and being merged into another survey. Storing the numbers is up to you.
 - Kinds are listed in the order of discovery. Those already seen keep their places, and new ones follow, in the order that the session, the summary or the other survey first had them.
 - The tally always says what a recount would, and adds up to exactly the kinds and observations recorded, including after merges. Its rows are rarest first, with no count repeated.
 - `unseen()` follows the formula above, to within 1 part in 10^14 for rounding. It's above 0 exactly when there are at least two samples, a kind seen once, and another seen once or twice.

@@ -2,7 +2,150 @@
 // all of the package's claims proved for several sorts of kind. A user's release proves them again
 // for the user's own type, and fails if it can't, so a proof mustn't suit just one type. The
 // package's users can't import this file.
-import ./unseen { Advice, StopRule, Survey }
+import ./counts { order_after, present_in }
+import ./unseen { Advice, Problem, Sort, StopRule, Survey }
+
+// A rebuilt survey can stand in for its original, since the two start alike (`rebuild`), surveys
+// that are alike give the same answers (`answers_agree`), and each call treats them the same and
+// leaves them alike (`outcomes_agree`). A new call or answer needs adding to those.
+spec fn are_alike<Kind: Key + Copy + Owned>(a: Survey<Kind>, b: Survey<Kind>) -> Bool {
+  a.sort == b.sort
+    and a.samples == b.samples
+    and a.observations() == b.observations()
+    and a.counts().keys() == b.counts().keys()
+    and every kind: Kind { a.count(kind) == b.count(kind) }
+}
+
+// This is README.md's way to rebuild a survey. It reads just the sort, the counts and the samples.
+fn rebuild<Kind: Key + Copy + Owned>(original: Survey<Kind>) -> Survey<Kind> {
+  claim succeeds and are_alike(result, original)
+
+  saved = original.counts()
+  var survey = Survey<Kind>.new()
+  if original.sort == :sessions {
+    prove every kind, count in saved { count == original.count(kind) }
+    prove every _, count in saved { 1 <= count <= original.samples }
+    prove present_in(saved.entry_list()) == saved.keys()
+    survey.observe_summary(original.samples, saved)
+  } else {
+    for kind, count in saved {
+      invariant survey.sort != :sessions
+      invariant survey.samples + _rest.entry_list().sum(entry => entry.value) == original.samples
+      invariant survey.counts().keys() + _rest.entry_list().map(entry => entry.key) == saved.keys()
+      invariant every other: Kind {
+        survey.count(other) == if _rest.has(other) { 0 } else { original.count(other) }
+      }
+
+      prove survey.count(kind) == 0
+      prove not survey.counts().has(kind)
+      survey.observe(kind, count)
+    }
+  }
+
+  survey
+}
+
+fn answers_agree<Kind: Key + Copy + Owned>(
+  a: Survey<Kind>,
+  b: Survey<Kind>,
+  times: Int,
+  more: Int,
+  rule: StopRule,
+) -> Bool {
+  require more >= 0
+
+  claim if are_alike(a, b) { result }
+
+  proof tallies_agree(a, b)
+  a.counts().values() == b.counts().values()
+    and a.kinds() == b.kinds()
+    and a.kinds_seen(times) == b.kinds_seen(times)
+    and a.tally() == b.tally()
+    and a.chance_of_new() == b.chance_of_new()
+    and a.chance_per_observation() == b.chance_per_observation()
+    and a.unseen() == b.unseen()
+    and a.richness() == b.richness()
+    and a.expected_gain(more) == b.expected_gain(more)
+    and a.advice(rule) == b.advice(rule)
+}
+
+proof fn tallies_agree<Kind: Key + Copy + Owned>(a: Survey<Kind>, b: Survey<Kind>) {
+  claim if are_alike(a, b) {
+    a.counts().values() == b.counts().values() and a.tally() == b.tally()
+  }
+
+  if are_alike(a, b) {
+    prove every at, kind in a.counts().keys() {
+      a.counts().values()[at] == a.count(kind) and b.counts().values()[at] == b.count(kind)
+    }
+
+    prove a.counts().values() == b.counts().values()
+    prove every times: Int { a.kinds_seen(times) == b.kinds_seen(times) }
+    same_members_sorted(a.tally(), b.tally(), (x, y) => x.times < y.times)
+  }
+}
+
+proof fn orders_agree<Kind: Key + Copy + Owned>(
+  a: Map<Kind, Int>,
+  b: Map<Kind, Int>,
+  arrivals: [Kind],
+) {
+  claim if a.keys() == b.keys() { order_after(a, arrivals) == order_after(b, arrivals) }
+
+  if a.keys() == b.keys() {
+    prove every kind: Kind {
+      a.has(kind) == a.keys().has(kind) and b.has(kind) == b.keys().has(kind)
+    }
+
+    filter_same(arrivals, kind => not a.has(kind), kind => not b.has(kind))
+  }
+}
+
+type Call<Kind: Key + Copy + Owned> =
+  | observe(Kind, Int)
+  | session(List<Kind>)
+  | summary(Int, Map<Kind, Int>)
+  | merge
+
+fn outcome<Kind: Key + Copy + Owned>(
+  edit survey: Survey<Kind>,
+  call: Call<Kind>,
+  other: Survey<Kind>,
+) -> Problem? {
+  {
+    match call {
+      :observe(kind, times) => survey.observe(kind, times)
+      :session(kinds) => survey.observe_session(kinds)
+      :summary(sessions, tallied) => survey.observe_summary(sessions, tallied)
+      :merge => survey.merge(other)
+    }
+  } catch problem {
+    return problem
+  }
+
+  none
+}
+
+// A merge brings `into_a` and `into_b`, so this covers a rebuilt survey on either side of one.
+fn outcomes_agree<Kind: Key + Copy + Owned>(
+  edit a: Survey<Kind>,
+  edit b: Survey<Kind>,
+  call: Call<Kind>,
+  into_a: Survey<Kind>,
+  into_b: Survey<Kind>,
+) -> Bool {
+  claim if are_alike(old a, old b) and are_alike(into_a, into_b) { result and are_alike(a, b) }
+
+  spec arrivals = match call {
+    :observe(kind, times) => if times > 0 { [kind] } else { [] }
+    :session(kinds) => Set.of(kinds).keys()
+    :summary(_, tallied) => present_in(tallied.entry_list())
+    :merge => into_a.counts().keys()
+  }
+
+  proof orders_agree(a.counts(), b.counts(), arrivals)
+  outcome(edit a, call, into_a) == outcome(edit b, call, into_b)
+}
 
 fn use_all<Kind: Key + Copy + Owned>(kind: Kind, session: [Kind], rule: StopRule) -> Advice {
   var survey = Survey<Kind>.new()
@@ -12,6 +155,10 @@ fn use_all<Kind: Key + Copy + Owned>(kind: Kind, session: [Kind], rule: StopRule
   survey.merge(survey)
   _ = (survey.count(kind), survey.counts().size, survey.tally())
   _ = (survey.chance_per_observation(), survey.richness(), survey.expected_gain(1))
+
+  var rebuilt = rebuild(survey)
+  _ = answers_agree(rebuilt, survey, 1, 1, rule)
+  _ = outcomes_agree(edit rebuilt, edit survey, :merge, Survey<Kind>.new(), Survey<Kind>.new())
   survey.advice(rule)
 }
 

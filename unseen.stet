@@ -244,6 +244,10 @@ pub fn Survey.tally(self) -> List<Row> {
   claim result.sum(row => row.kinds) == @kinds()
   claim result.sum(row => row.times * row.kinds) == @observations()
   claim every row in result { row.kinds >= 1 and row.kinds == @kinds_seen(row.times) }
+  claim every times: Int {
+    @kinds_seen(times) == 0 or result.has(Row { times, kinds: @kinds_seen(times) })
+  }
+
   claim every at in 1..result.size { result[at - 1].times < result[at].times }
 
   var rows = @seen.tally.entry_list().map(entry => Row { times: entry.key, kinds: entry.value })

@@ -1,5 +1,5 @@
 // Compares a survey with a plain list of all its samples, which is recounted after each step.
-import unseen { Row, Sort, Survey }
+import unseen { Problem, Row, Sort, StopRule, Survey }
 
 // With only five, samples often have a kind in common.
 type Moth = hawk | tiger | ermine | carpet | pug
@@ -149,4 +149,45 @@ test "a merge has the estimates of one survey of all the samples" (
   expect merged.chance_per_observation() == whole.chance_per_observation()
   expect merged.richness() == whole.richness()
   expect merged.expected_gain(10) == whole.expected_gain(10)
+}
+
+fn outcome(edit survey: Survey<Moth>, step: Step) -> Problem? {
+  step.apply(edit survey) catch problem { return problem }
+  none
+}
+
+// This is the function in README.md.
+fn rebuild(sort: Sort?, counts: Map<Moth, Int>, samples: Int) -> Survey<Moth> {
+  var survey = Survey<Moth>.new()
+  if sort == :sessions {
+    survey.observe_summary(samples, counts)
+  } else {
+    for kind, count in counts { survey.observe(kind, count) }
+  }
+
+  survey
+}
+
+fn expect_same_answers(a: Survey<Moth>, b: Survey<Moth>) {
+  rule = StopRule { min_samples: 3, threshold: 0.3 }
+  expect a.sort == b.sort and a.samples == b.samples and a.observations() == b.observations()
+  expect a.counts().entry_list() == b.counts().entry_list() and a.tally() == b.tally()
+  expect a.chance_of_new() == b.chance_of_new() and a.advice(rule) == b.advice(rule)
+  expect a.chance_per_observation() == b.chance_per_observation()
+  expect a.richness() == b.richness() and a.expected_gain(10) == b.expected_gain(10)
+}
+
+test "a rebuilt survey answers as the original does, then and later" (
+  today: List<Step>,
+  tomorrow: List<Step>,
+) {
+  var original = Survey<Moth>.new()
+  for step in today { _ = outcome(edit original, step) }
+
+  var rebuilt = rebuild(original.sort, original.counts(), original.samples)
+  expect_same_answers(rebuilt, original)
+  for step in tomorrow {
+    expect outcome(edit rebuilt, step) == outcome(edit original, step)
+    expect_same_answers(rebuilt, original)
+  }
 }
