@@ -93,10 +93,6 @@ proof fn orders_agree<Kind: Key + Copy + Owned>(
   claim if a.keys() == b.keys() { order_after(a, arrivals) == order_after(b, arrivals) }
 
   if a.keys() == b.keys() {
-    prove every kind: Kind {
-      a.has(kind) == a.keys().has(kind) and b.has(kind) == b.keys().has(kind)
-    }
-
     filter_same(arrivals, kind => not a.has(kind), kind => not b.has(kind))
   }
 }
