@@ -113,6 +113,7 @@ These are proved for surveys of Text, Int, u64, u8, one record and one variant. 
 **Only tested:**
 - That the gain follows the formula above and grows with effort, and that limiting its share never changes it. The proof alone would allow a gain that's always 0, so tests compare it with the formula on drawn surveys of up to 2^62 samples.
 - That the estimates come near the truth for simulated populations.
+- That a summary's time doesn't depend on its sessions. A test records 2^63 − 1 of them.
 - That a program which adds the package can be released. test/release.sh tries one, whose kinds are u64.
 
 **Checked at run time,** with a panic: that a threshold is from 0 to 1, that `min_samples` is from 0 to 2^56, and that `more_samples` isn't negative. Test a threshold from outside with `Threshold.of(x)`. A survey holds at most 2^32 − 1 kinds, as a Map does. A kind of a recursive type, such as a tree, can run out of stack if it's nested very deeply, so a program that says `must not panic` can't use such a type.

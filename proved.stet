@@ -1,9 +1,6 @@
-// A generic function is proved only for the types that something calls it with, so these calls have
-// all of the package's claims proved for several sorts of kind. A user's release proves them again
-// for the user's own type, and fails if it can't, so a proof mustn't suit just one type. The
-// package's users can't import this file.
+// Claims about several calls. The package's users can't import this file.
 import ./counts { order_after, present_in }
-import ./unseen { Advice, Problem, Sort, StopRule, Survey }
+import ./unseen { Advice, Problem, StopRule, Survey }
 
 // A rebuilt survey can stand in for its original, since the two start alike (`rebuild`), surveys
 // that are alike give the same answers (`answers_agree`), and each call treats them the same and
@@ -143,6 +140,9 @@ fn outcomes_agree<Kind: Key + Copy + Owned>(
   outcome(edit a, call, into_a) == outcome(edit b, call, into_b)
 }
 
+// A generic function is proved only for the types that something calls it with, so these calls have
+// all of the package's claims proved for several types of kind. A user's release proves them again
+// for the user's own type, and fails if it can't, so a proof mustn't suit just one type.
 fn use_all<Kind: Key + Copy + Owned>(kind: Kind, session: [Kind], rule: StopRule) -> Advice {
   var survey = Survey<Kind>.new()
   survey.observe(kind)
