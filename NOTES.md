@@ -8,10 +8,12 @@ None.
 2. The tally of kinds seen once, twice and so on always matches the counts, and adds up to exactly the kinds and observations received.
 3. Merging two surveys gives what one survey of all their samples would have, and a summary of sessions adds just what merging those sessions would.
 4. The estimated richness is never below the number of kinds I've already seen.
-5. I'm told to stop only when I have my minimum sample and the chance of novelty is below my threshold, and then I am told.
+5. I'm told to stop only when I have my minimum sample and the chance of novelty is below my threshold, and then the plain advice does tell me.
 6. Estimates make sense: a chance is from 0 to 1, and the gain from more effort is never negative or more than the kinds thought to remain.
-7. A survey that I rebuild from its sort, its counts and its number of samples gives every answer that the original does, then and after any further calls.
+7. A survey that I rebuild from its sort, its counts and its number of samples gives every answer that the original does, ranges and cautious advice included, then and after any further calls.
 8. No survey ever holds both single observations and sessions.
+9. Every range holds its own estimate, rounding included. It never goes below the kinds I've seen for richness, outside 0 to 1 for a chance, or below 0 for the rest.
+10. Cautious advice never says stop unless the plain advice does, and the cautious advice at every lower level does too.
 
 ## Other rules
 - A kind counts once in a session, however often it turns up. Sightings within a session come in clumps, and counting each would make a rare kind look well known.
@@ -27,5 +29,10 @@ None.
 - Where a call has several problems, the first of these is given: a negative number, a count above the sessions, a mix, a total that wouldn't fit.
 - Kinds are listed in the order they were discovered, which within a session is the order they're first listed. A merge or a summary adds its new kinds after those, in its own order.
 - Observing a kind 0 times, or giving it a count of 0 in a summary, is allowed, and doesn't make it seen. `kinds_seen(0)` is 0, and not an estimate of the unseen kinds.
-- The advice isn't final. A new kind after `:stop` can turn it back to `:keep_going`.
+- Neither advice is final. A new kind after `:stop` can turn it back.
 - A threshold of 0 never advises stopping.
+- A range is at one of four levels, 80%, 90%, 95% or 99%, and no other can be given. The level has no default.
+- The chances always have a range. The unseen kinds, the richness and the gain have one exactly when the unseen kinds are estimated as above 0, since a range of no width would claim certainty.
+- Every end of a range is finite, up to the largest survey and effort. A tiny end keeps its precision, including a low end whose two terms nearly cancel.
+- The gain's range uses L and H as they are, even where they're above the number of samples. A negative effort panics, even where there's no range.
+- Cautious advice differs from the plain advice only where that says stop. It's then not sure yet, unless the high end of the next sample's chance is below the threshold. An end that equals the threshold isn't below it.
