@@ -6,6 +6,7 @@ must not panic
 
 import ./counts { Counts, order_after, present_in }
 import ./estimates
+import ./ranges
 
 // Why a call was refused. The survey is then as it was before.
 pub type Problem = negative_count | too_many | count_above_sessions | mixed_sorts
@@ -312,6 +313,26 @@ pub fn Survey.expected_gain(self, more_samples: Int) -> F64? {
 
   if @samples < 2 { return none }
   estimates.gain(@unseen(), @kinds_seen(1), @samples, more_samples)
+}
+
+// A confidence level, which is `:percent_80`, `:percent_90`, `:percent_95` or `:percent_99`.
+pub type Level = ranges.Level
+
+// How sure an estimate is, as a `low` end and a `high` end.
+pub type Range = ranges.Range
+
+// The range around `chance_of_new`. It's 0 to 1 before the first sample.
+pub fn Survey.chance_of_new_range(self, level: Level) -> Range {
+  claim 0.0 <= result.low <= @chance_of_new() <= result.high <= 1.0
+
+  ranges.chance(@kinds_seen(1), @kinds_seen(2), @samples, level)
+}
+
+// The range around `chance_per_observation`. It's 0 to 1 before the first observation.
+pub fn Survey.chance_per_observation_range(self, level: Level) -> Range {
+  claim 0.0 <= result.low <= @chance_per_observation() <= result.high <= 1.0
+
+  ranges.chance(@kinds_seen(1), @kinds_seen(2), @observations(), level)
 }
 
 // For a number from outside, `Threshold.of(x)` is none if it's out of range or NaN.

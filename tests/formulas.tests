@@ -1,6 +1,6 @@
-// Compares the estimates for drawn surveys with the formulas in README.md. Their n, f1 and f2 come
-// from what was drawn, and not from the survey.
-import unseen { Survey }
+// Compares the estimates and ranges for drawn surveys with the formulas in README.md. Their n, f1
+// and f2 come from what was drawn, and not from the survey.
+import unseen { Level, Range, Survey }
 
 // How many kinds are seen once, twice and three times, and how many samples are of one common kind.
 data Makeup { f1: Few, f2: Few, f3: Few, common: Common }
@@ -29,6 +29,39 @@ fn at_least_once(chance: F64, tries: Int) -> F64 {
 // An answer of 0 has to be exact.
 fn expect_close(actual: F64, expected: F64) { expect actual.is_near(expected, expected * 1e-13) }
 
+table z_of(level: Level) -> F64 {
+  :percent_80 => 1.281552
+  :percent_90 => 1.644854
+  :percent_95 => 1.959964
+  :percent_99 => 2.575829
+}
+
+// From L to H.
+fn once_by_formula(f1: F64, f2: F64, z: F64) -> Range {
+  margin = z * (f1 + 2.0 * f2 + z * z / 4.0).sqrt()
+  Range { low: max(f1 + z * z / 2.0 - margin, 0.0), high: f1 + z * z / 2.0 + margin }
+}
+
+fn chances_by_formula(once: Range, trials: Int) -> Range {
+  if trials == 0 { return Range { low: 0.0, high: 1.0 } }
+  Range { low: min(once.low / F64(trials), 1.0), high: min(once.high / F64(trials), 1.0) }
+}
+
+// The low end has more room, since the subtraction in this file's L loses a few digits.
+fn expect_range(actual: Range?, expected: Range) {
+  range = actual else panic("there should be a range")
+  expect range.low.is_near(expected.low, expected.low * 1e-11)
+  expect_close(range.high, expected.high)
+}
+
+fn expect_range_formulas(survey: Survey<Int>, counts: [Int], samples: Int, level: Level) {
+  f1 = F64(counts.count(count => count == 1))
+  f2 = F64(counts.count(count => count == 2))
+  once = once_by_formula(f1, f2, z_of(level))
+  expect_range(survey.chance_of_new_range(level), chances_by_formula(once, samples))
+  expect_range(survey.chance_per_observation_range(level), chances_by_formula(once, counts.sum()))
+}
+
 fn expect_formulas(survey: Survey<Int>, counts: [Int], samples: Int, effort: Effort) {
   n = F64(samples)
   f1 = F64(counts.count(count => count == 1))
@@ -44,6 +77,8 @@ fn expect_formulas(survey: Survey<Int>, counts: [Int], samples: Int, effort: Eff
       expect_close(gain, if f0 == 0.0 { 0.0 } else { f0 * at_least_once(f1 / (n * f0 + f1), m) })
     }
   }
+
+  for level in Level.all { expect_range_formulas(survey, counts, samples, level) }
 }
 
 fn expect_formulas_singly(counts: [Int], effort: Effort) {

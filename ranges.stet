@@ -1,0 +1,56 @@
+// The ranges around the estimates, as functions of plain numbers. `once` and `twice` are the
+// numbers of kinds that have been seen exactly once and exactly twice.
+
+must not panic
+
+import ./estimates
+
+// The confidence level of a range. A higher level gives a wider range.
+pub type Level = percent_80 | percent_90 | percent_95 | percent_99
+
+// Both ends are included.
+pub data Range { low: F64, high: F64 }
+
+// A number of kinds, which a Map's size limits.
+type Kinds = Int where 0 <= it < 1 << 32
+
+const million = 1_000_000
+
+// A float couldn't hold these exactly.
+table z_in_millionths(level: Level) -> Int {
+  :percent_80 => 1_281_552
+  :percent_90 => 1_644_854
+  :percent_95 => 1_959_964
+  :percent_99 => 2_575_829
+}
+
+fn z_of(level: Level) -> F64 { F64(z_in_millionths(level)) / F64(million) }
+
+// The range for the chance that the next of these `trials` finds something new.
+pub fn chance(once: Kinds, twice: Kinds, trials: Int, level: Level) -> Range {
+  require trials >= 0
+
+  claim 0.0 <= result.low <= estimates.good_turing(once, trials) <= result.high <= 1.0
+
+  if trials == 0 { return Range { low: 0.0, high: 1.0 } }
+  Range {
+    low: min(once_low(once, twice, level) / F64(trials), 1.0),
+    high: min(once_high(once, twice, level) / F64(trials), 1.0),
+  }
+}
+
+// README.md's H, the high end for how many kinds a survey like this sees once on average.
+fn once_high(once: Kinds, twice: Kinds, level: Level) -> F64 {
+  z = z_of(level)
+  F64(once) + z * z / 2.0 + z * (F64(once + 2 * twice) + z * z / 4.0).sqrt()
+}
+
+// README.md's L, the low end. Its two terms can cancel and leave just their rounding errors. So
+// this goes by L H = once² - 2 z² twice, which is exact in integers.
+fn once_low(once: Kinds, twice: Kinds, level: Level) -> F64 {
+  scaled_once = i128(once) * million
+  scaled_z = i128(z_in_millionths(level))
+  product = scaled_once * scaled_once - 2 * scaled_z * scaled_z * twice
+  if product <= 0 { return 0.0 }
+  F64(product) / F64(million * million) / once_high(once, twice, level)
+}

@@ -1,0 +1,97 @@
+// Checks the ranges against answers that were worked out elsewhere.
+import unseen { Level, Range, Survey }
+import ./surveys { mostly_one_kind, with_rare_kinds }
+
+const any_chance = Range { low: 0.0, high: 1.0 }
+
+fn rounded(range: Range?, places: Int) -> Text {
+  ends = range else return "no range"
+  "{ends.low.to_fixed(places)} to {ends.high.to_fixed(places)}"
+}
+
+fn sixteen_birds() -> Survey<Text> {
+  var birds = Survey<Text>.new()
+  birds.observe("wren", 8)
+  for bird in ["robin", "jay"] { birds.observe(bird, 2) }
+  for bird in ["owl", "kite", "rook", "swift"] { birds.observe(bird) }
+  birds
+}
+
+// They all have the same nine kinds, and twenty have one of their own too.
+fn hundred_sessions() -> Survey<Int> {
+  var survey = Survey<Int>.new()
+  common = List.filled_by(9, kind => kind)
+  for session in 0..100 {
+    survey.observe_session(if session < 20 { common + [100 + session] } else { common })
+  }
+
+  survey
+}
+
+fn sessions_of_ten_new_kinds(sessions: Int) -> Survey<Int> {
+  var survey = Survey<Int>.new()
+  for session in 0..sessions {
+    survey.observe_session(List.filled_by(10, at => 10 * session + at))
+  }
+
+  survey
+}
+
+fn most_sessions() -> Survey<Text> {
+  var birds = Survey<Text>.new()
+  birds.observe_summary(Int.max_value(), Map.of_pairs([("owl", 1), ("jay", 1), ("kite", 2)]))
+  birds
+}
+
+test "both chances have the same range for single observations" {
+  birds = sixteen_birds()
+  expect rounded(birds.chance_of_new_range(:percent_95), 6) == "0.003362 to 0.736729"
+  expect rounded(birds.chance_of_new_range(:percent_99), 6) == "0.000000 to 0.957671"
+
+  level = each(Level.all)
+  expect birds.chance_per_observation_range(level) == birds.chance_of_new_range(level)
+}
+
+test "for sessions, the range per observation divides by the observations" {
+  survey = hundred_sessions()
+  expect rounded(survey.chance_of_new_range(:percent_95), 6) == "0.129475 to 0.308939"
+  expect rounded(survey.chance_per_observation_range(:percent_95), 6) == "0.014073 to 0.033580"
+}
+
+test "the chance's high end rises with the level" {
+  survey = mostly_one_kind()
+  expect survey.chance_of_new() == 0.04
+  expect Level.all.map(level => survey.chance_of_new_range(level).high.to_fixed(6))
+    == ["0.080660", "0.096029", "0.110916", "0.144459"]
+}
+
+test "with nothing to divide by, a chance could be anything" {
+  var survey = Survey<Int>.new()
+  expect survey.chance_of_new_range(:percent_95) == any_chance
+  expect survey.chance_per_observation_range(:percent_95) == any_chance
+
+  for _ in 0..10 { survey.observe_session([]) }
+  expect rounded(survey.chance_of_new_range(:percent_95), 6) == "0.000000 to 0.384146"
+  expect survey.chance_per_observation_range(:percent_95) == any_chance
+}
+
+test "neither end of a chance is above 1" {
+  survey = sessions_of_ten_new_kinds(2)
+  expect survey.chance_of_new_range(:percent_95) == Range { low: 1.0, high: 1.0 }
+  expect rounded(survey.chance_per_observation_range(:percent_95), 6) == "0.647376 to 1.000000"
+}
+
+test "a chance of 0 has a low end of exactly 0" {
+  expect with_rare_kinds(0, each(0, 1), 76).chance_of_new_range(each(Level.all)).low == 0.0
+}
+
+test "a tiny high end of a chance isn't rounded away" {
+  range = most_sessions().chance_of_new_range(:percent_95)
+  expect range.low == 0.0 and range.high.is_near(8.98363e-19, 0.000005e-19)
+}
+
+test "a chance's low end keeps its precision when its terms nearly cancel" {
+  // L was worked out to 80 digits. Subtracting floats would get just 8 of them right.
+  low = with_rare_kinds(148, 2851, 1000).chance_of_new_range(:percent_95).low
+  expect low.is_near(4.865405328252862e-9, 1e-23)
+}
