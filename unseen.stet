@@ -357,3 +357,23 @@ pub fn Survey.advice(self, rule: StopRule) -> Advice {
   if @samples < rule.min_samples { return :too_early }
   if @chance_of_new() < rule.threshold { :stop } else { :keep_going }
 }
+
+pub type CautiousAdvice = too_early | keep_going | not_sure_yet | stop
+
+// This is `advice`, except that it's not sure about stopping until the high end of
+// `chance_of_new_range` is below the threshold too. A later discovery can change it back.
+pub fn Survey.cautious_advice(self, rule: StopRule, level: Level) -> CautiousAdvice {
+  spec plain = @advice(rule)
+  spec high = @chance_of_new_range(level).high
+
+  claim (result is :too_early) == (plain is :too_early)
+  claim (result is :keep_going) == (plain is :keep_going)
+  claim (result is :stop) == (plain is :stop and high < rule.threshold)
+
+  match @advice(rule) {
+    :too_early => :too_early
+    :keep_going => :keep_going
+    :stop if @chance_of_new_range(level).high < rule.threshold => :stop
+    :stop => :not_sure_yet
+  }
+}

@@ -95,3 +95,27 @@ test "someone who stops when advised leaves a chance of novelty near their thres
   // Stopping at the first dip favors estimates that happen to be low, so the truth is a bit higher.
   expect 0.04 < mean(stopped, survey => true_gain(survey, chances, 1)) < 0.07
 }
+
+test "someone who stops on cautious advice seldom leaves a chance above their threshold" {
+  set_time_limit(120s)
+  chances = population(100, 1.0)
+  method = each(Method.all)
+  rule = StopRule { min_samples: 60, threshold: 0.05 }
+
+  // About half and about 2% are expected. The usual seeds are too few to measure so small a share.
+  tries = 200
+  var plain_misses = 0, cautious_misses = 0
+  for seed in 0..tries {
+    var rng = random.new(seed), survey = Survey<Int>.new()
+    while survey.advice(rule) is not :stop { sample(edit survey, chances, method, edit rng) }
+    if true_gain(survey, chances, 1) > rule.threshold { plain_misses += 1 }
+
+    while survey.cautious_advice(rule, :percent_95) is not :stop {
+      sample(edit survey, chances, method, edit rng)
+    }
+
+    if true_gain(survey, chances, 1) > rule.threshold { cautious_misses += 1 }
+  }
+
+  expect plain_misses > tries / 3 and cautious_misses <= tries / 20
+}
