@@ -54,3 +54,40 @@ fn once_low(once: Kinds, twice: Kinds, level: Level) -> F64 {
   if product <= 0 { return 0.0 }
   F64(product) / F64(million * million) / once_high(once, twice, level)
 }
+
+// Chao's log-normal interval for the unseen kinds, when `seen` kinds have been seen.
+pub fn unseen(once: Kinds, twice: Kinds, seen: Kinds, samples: Int, level: Level) -> Range? {
+  require once <= seen, samples >= 0
+
+  claim (result is none) == (estimates.chao(once, twice, samples) == 0.0)
+  claim if result is some(range) {
+    0.0 <= range.low <= estimates.chao(once, twice, samples) <= range.high
+  }
+
+  estimate = estimates.chao(once, twice, samples)
+  if estimate == 0.0 { return none }
+
+  // exp and log1p promise nothing that a proof can use, so the claim rests on this limit. It should
+  // never change the factor, which is what its tested claim checks.
+  factor = spread_factor(once, twice, seen, samples, level).max_ignoring_nan(1.0)
+  Range { low: estimate / factor, high: estimate * factor }
+}
+
+// README.md's C, with its names for the parts.
+fn spread_factor(once: Kinds, twice: Kinds, seen: Kinds, samples: Int, level: Level) -> F64 {
+  require 1 <= once <= seen, once + twice >= 2, samples >= 2
+
+  tested claim 1.0 < result < 1e9
+
+  f0 = estimates.chao(once, twice, samples)
+  f1 = F64(once)
+  a = F64(samples - 1) / F64(samples)
+  variance = if twice > 0 {
+    r = f1 / F64(twice)
+    F64(twice) * (a * r.powi(2) / 2.0 + a * a * r.powi(3) + a * a * r.powi(4) / 4.0)
+  } else {
+    f0 + a * a / 4.0 * (f1 * (2.0 * f1 - 1.0).powi(2) - f1.powi(4) / (F64(seen) + f0))
+  }
+
+  (z_of(level) * (variance / (f0 * f0)).log1p().sqrt()).exp()
+}

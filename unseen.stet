@@ -335,6 +335,25 @@ pub fn Survey.chance_per_observation_range(self, level: Level) -> Range {
   ranges.chance(@kinds_seen(1), @kinds_seen(2), @observations(), level)
 }
 
+// The range around `unseen`. It's none while that's 0, since a range of no width would claim
+// certainty.
+pub fn Survey.unseen_range(self, level: Level) -> Range? {
+  claim (result is none) == (@unseen() == 0.0)
+  claim if result is some(range) { 0.0 <= range.low <= @unseen() <= range.high }
+
+  ranges.unseen(@kinds_seen(1), @kinds_seen(2), @kinds(), @samples, level)
+}
+
+// The range around `richness`, or none while `unseen` is 0. It surrounds a lower estimate, so with
+// many very rare kinds the truth lies above it.
+pub fn Survey.richness_range(self, level: Level) -> Range? {
+  claim (result is none) == (@unseen() == 0.0)
+  claim if result is some(range) { F64(@kinds()) <= range.low <= @richness() <= range.high }
+
+  unseen = try @unseen_range(level)
+  Range { low: F64(@kinds()) + unseen.low, high: F64(@kinds()) + unseen.high }
+}
+
 // For a number from outside, `Threshold.of(x)` is none if it's out of range or NaN.
 pub type Threshold = F64 where 0.0 <= it <= 1.0
 

@@ -47,6 +47,17 @@ fn chances_by_formula(once: Range, trials: Int) -> Range {
   Range { low: min(once.low / F64(trials), 1.0), high: min(once.high / F64(trials), 1.0) }
 }
 
+fn variance_by_formula(n: F64, s: F64, f1: F64, f2: F64) -> F64 {
+  a = (n - 1.0) / n
+  if f2 > 0.0 {
+    r = f1 / f2
+    return f2 * (a * r * r / 2.0 + a * a * r * r * r + a * a * r * r * r * r / 4.0)
+  }
+
+  f0 = unseen_by_formula(n, f1, f2)
+  f0 + a * a * f1 * (2.0 * f1 - 1.0).pow(2.0) / 4.0 - a * a * f1.pow(4.0) / (4.0 * (s + f0))
+}
+
 // The low end has more room, since the subtraction in this file's L loses a few digits.
 fn expect_range(actual: Range?, expected: Range) {
   range = actual else panic("there should be a range")
@@ -60,6 +71,18 @@ fn expect_range_formulas(survey: Survey<Int>, counts: [Int], samples: Int, level
   once = once_by_formula(f1, f2, z_of(level))
   expect_range(survey.chance_of_new_range(level), chances_by_formula(once, samples))
   expect_range(survey.chance_per_observation_range(level), chances_by_formula(once, counts.sum()))
+
+  n = F64(samples)
+  f0 = unseen_by_formula(n, f1, f2)
+  if f0 == 0.0 {
+    expect survey.unseen_range(level) is none and survey.richness_range(level) is none
+    return
+  }
+
+  s = F64(counts.count(count => count > 0))
+  c = (z_of(level) * (1.0 + variance_by_formula(n, s, f1, f2) / (f0 * f0)).ln().sqrt()).exp()
+  expect_range(survey.unseen_range(level), Range { low: f0 / c, high: f0 * c })
+  expect_range(survey.richness_range(level), Range { low: s + f0 / c, high: s + f0 * c })
 }
 
 fn expect_formulas(survey: Survey<Int>, counts: [Int], samples: Int, effort: Effort) {

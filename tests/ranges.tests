@@ -95,3 +95,36 @@ test "a chance's low end keeps its precision when its terms nearly cancel" {
   low = with_rare_kinds(148, 2851, 1000).chance_of_new_range(:percent_95).low
   expect low.is_near(4.865405328252862e-9, 1e-23)
 }
+
+test "the richness is the kinds seen plus each end for the unseen kinds" {
+  birds = sixteen_birds()
+  expect rounded(birds.unseen_range(:percent_95), 4) == "0.5192 to 27.0838"
+  expect rounded(birds.richness_range(:percent_95), 4) == "7.5192 to 34.0838"
+  expect rounded(birds.richness_range(:percent_80), 4) == "8.0294 to 20.6613"
+}
+
+test "the richness has a range when no kind was seen twice" {
+  expect rounded(hundred_sessions().richness_range(:percent_95), 2) == "108.81 to 472.33"
+  expect rounded(sessions_of_ten_new_kinds(2).richness_range(:percent_95), 3) == "60.257 to 244.187"
+}
+
+test "the unseen kinds have a range in the largest survey" {
+  expect rounded(most_sessions().unseen_range(:percent_95), 4) == "0.1808 to 22.1284"
+}
+
+fn expect_only_chances(survey: Survey<Int>) {
+  for level in Level.all {
+    expect survey.unseen_range(level) is none and survey.richness_range(level) is none
+  }
+}
+
+test "only the chances have ranges while no kinds are thought to be unseen" {
+  var survey = Survey<Int>.new()
+  expect_only_chances(survey)
+  for (kind, times) in [(0, 76), (0, 1), (1, 1)] {
+    survey.observe(kind, times)
+    expect_only_chances(survey)
+  }
+
+  expect_only_chances(sessions_of_ten_new_kinds(1))
+}
