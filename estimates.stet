@@ -52,10 +52,11 @@ pub fn chao(once: Int, twice: Int, samples: Int) -> F64 {
 
 // How many of the `unseen` kinds `more` samples are expected to find (Chao and others, 2014). It
 // supposes that each sample has the same chance, once / (samples * unseen + once), of finding each.
-pub fn gain(unseen: F64, once: Int, samples: Int, more: Int) -> F64 {
-  proved require 0.0 <= unseen <= 1e39, once >= 0, samples >= 1, more >= 0
+// For the end of a range, `once` isn't a whole number.
+pub fn gain(unseen: F64, once: F64, samples: Int, more: Int) -> F64 {
+  proved require unseen >= 0.0, 0.0 <= once <= 1e19, samples >= 1, more >= 0
 
-  claim 0.0 <= result <= unseen
+  claim if unseen.is_finite() { 0.0 <= result <= unseen }
 
   if unseen == 0.0 or more == 0 { return 0.0 }
 
@@ -65,11 +66,11 @@ pub fn gain(unseen: F64, once: Int, samples: Int, more: Int) -> F64 {
 }
 
 // This is 1 - (1 - chance)^more. Written that way, a tiny chance would round to none.
-fn share_found(unseen: F64, once: Int, samples: Int, more: Int) -> F64 {
-  proved require 0.0 < unseen <= 1e39, once >= 0, samples >= 1, more >= 1
+fn share_found(unseen: F64, once: F64, samples: Int, more: Int) -> F64 {
+  proved require unseen > 0.0, 0.0 <= once <= 1e19, samples >= 1, more >= 1
 
   tested claim 0.0 <= result <= 1.0
 
-  rate = (F64(once) / (F64(samples) * unseen)).log1p()
+  rate = (once / (F64(samples) * unseen)).log1p()
   -(-rate * F64(more)).expm1()
 }

@@ -91,3 +91,31 @@ fn spread_factor(once: Kinds, twice: Kinds, seen: Kinds, samples: Int, level: Le
 
   (z_of(level) * (variance / (f0 * f0)).log1p().sqrt()).exp()
 }
+
+// The range for how many new kinds `more` samples will find.
+pub fn gain(
+  once: Kinds,
+  twice: Kinds,
+  seen: Kinds,
+  samples: Int,
+  more: Int,
+  level: Level,
+) -> Range? {
+  spec f0 = estimates.chao(once, twice, samples)
+
+  require once <= seen, samples >= 0, more >= 0
+
+  claim (result is none) == (f0 == 0.0)
+  claim if result is some(range) {
+    0.0 <= range.low <= estimates.gain(f0, F64(once), samples, more) <= range.high
+  }
+
+  remaining = try unseen(once, twice, seen, samples, level)
+  low = estimates.gain(remaining.low, once_low(once, twice, level), samples, more)
+  high = estimates.gain(remaining.high, once_high(once, twice, level), samples, more)
+
+  // The gain rises with both of its inputs, but a proof can't see that, so the claim rests on these
+  // limits. They should never change an end, which ranges.tests checks.
+  estimate = estimates.gain(estimates.chao(once, twice, samples), F64(once), samples, more)
+  Range { low: min(low, estimate), high: high.max_ignoring_nan(estimate) }
+}

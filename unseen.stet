@@ -312,7 +312,7 @@ pub fn Survey.expected_gain(self, more_samples: Int) -> F64? {
   claim if more_samples == 0 and result is some(gain) { gain == 0.0 }
 
   if @samples < 2 { return none }
-  estimates.gain(@unseen(), @kinds_seen(1), @samples, more_samples)
+  estimates.gain(@unseen(), F64(@kinds_seen(1)), @samples, more_samples)
 }
 
 // A confidence level, which is `:percent_80`, `:percent_90`, `:percent_95` or `:percent_99`.
@@ -352,6 +352,20 @@ pub fn Survey.richness_range(self, level: Level) -> Range? {
 
   unseen = try @unseen_range(level)
   Range { low: F64(@kinds()) + unseen.low, high: F64(@kinds()) + unseen.high }
+}
+
+// The range around `expected_gain`, or none while `unseen` is 0.
+pub fn Survey.expected_gain_range(self, more_samples: Int, level: Level) -> Range? {
+  require more_samples >= 0
+
+  claim (result is none) == (@unseen() == 0.0)
+  claim if result is some(range) {
+    @expected_gain(more_samples) is some(gain) and 0.0 <= range.low <= gain <= range.high
+  }
+
+  claim if more_samples == 0 and result is some(range) { range.high == 0.0 }
+
+  ranges.gain(@kinds_seen(1), @kinds_seen(2), @kinds(), @samples, more_samples, level)
 }
 
 // For a number from outside, `Threshold.of(x)` is none if it's out of range or NaN.

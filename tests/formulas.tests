@@ -26,6 +26,10 @@ fn at_least_once(chance: F64, tries: Int) -> F64 {
   if tries % 2 == 0 { both } else { both + chance * (1.0 - both) }
 }
 
+fn gain_by_formula(n: F64, f0: F64, f1: F64, m: Int) -> F64 {
+  if f0 == 0.0 { 0.0 } else { f0 * at_least_once(f1 / (n * f0 + f1), m) }
+}
+
 // An answer of 0 has to be exact.
 fn expect_close(actual: F64, expected: F64) { expect actual.is_near(expected, expected * 1e-13) }
 
@@ -65,7 +69,13 @@ fn expect_range(actual: Range?, expected: Range) {
   expect_close(range.high, expected.high)
 }
 
-fn expect_range_formulas(survey: Survey<Int>, counts: [Int], samples: Int, level: Level) {
+fn expect_range_formulas(
+  survey: Survey<Int>,
+  counts: [Int],
+  samples: Int,
+  efforts: [Int],
+  level: Level,
+) {
   f1 = F64(counts.count(count => count == 1))
   f2 = F64(counts.count(count => count == 2))
   once = once_by_formula(f1, f2, z_of(level))
@@ -76,6 +86,7 @@ fn expect_range_formulas(survey: Survey<Int>, counts: [Int], samples: Int, level
   f0 = unseen_by_formula(n, f1, f2)
   if f0 == 0.0 {
     expect survey.unseen_range(level) is none and survey.richness_range(level) is none
+    expect efforts.all(m => survey.expected_gain_range(m, level) is none)
     return
   }
 
@@ -83,6 +94,11 @@ fn expect_range_formulas(survey: Survey<Int>, counts: [Int], samples: Int, level
   c = (z_of(level) * (1.0 + variance_by_formula(n, s, f1, f2) / (f0 * f0)).ln().sqrt()).exp()
   expect_range(survey.unseen_range(level), Range { low: f0 / c, high: f0 * c })
   expect_range(survey.richness_range(level), Range { low: s + f0 / c, high: s + f0 * c })
+  for m in efforts {
+    low = gain_by_formula(n, f0 / c, once.low, m)
+    high = gain_by_formula(n, f0 * c, once.high, m)
+    expect_range(survey.expected_gain_range(m, level), Range { low, high })
+  }
 }
 
 fn expect_formulas(survey: Survey<Int>, counts: [Int], samples: Int, effort: Effort) {
@@ -94,14 +110,15 @@ fn expect_formulas(survey: Survey<Int>, counts: [Int], samples: Int, effort: Eff
   expect_close(survey.richness(), F64(counts.count(count => count > 0)) + f0)
 
   // A drawn effort is seldom near the survey's own size, where the curve bends.
-  for m in [0, 1, samples / 2, samples, effort, Int.max_value()] {
+  efforts = [0, 1, samples / 2, samples, effort, Int.max_value()]
+  for m in efforts {
     expect (survey.expected_gain(m) is none) == (samples < 2)
-    if survey.expected_gain(m) is some(gain) {
-      expect_close(gain, if f0 == 0.0 { 0.0 } else { f0 * at_least_once(f1 / (n * f0 + f1), m) })
-    }
+    if survey.expected_gain(m) is some(gain) { expect_close(gain, gain_by_formula(n, f0, f1, m)) }
   }
 
-  for level in Level.all { expect_range_formulas(survey, counts, samples, level) }
+  for level in Level.all {
+    expect_range_formulas(survey, counts, samples, efforts, level)
+  }
 }
 
 fn expect_formulas_singly(counts: [Int], effort: Effort) {

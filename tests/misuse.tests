@@ -20,6 +20,17 @@ test "asking for the gain from a negative effort panics" {
   }
 }
 
+test "asking for the gain's range from a negative effort panics, even if there's no range" {
+  sim.allow_panics(1)
+  var birds = two_wrens()
+  if each(false, true) { birds.observe("owl") }
+  more = each(-1, Int.min_value())
+  expect tasks.isolated(() => birds.expected_gain_range(more, :percent_95)) fails tasks.StopReport {
+    reason: :panic,
+    ..,
+  }
+}
+
 test "a rule that's out of range panics" {
   sim.allow_panics(1)
   birds = two_wrens()

@@ -115,6 +115,7 @@ test "the unseen kinds have a range in the largest survey" {
 fn expect_only_chances(survey: Survey<Int>) {
   for level in Level.all {
     expect survey.unseen_range(level) is none and survey.richness_range(level) is none
+    for more in [0, 1] { expect survey.expected_gain_range(more, level) is none }
   }
 }
 
@@ -127,4 +128,24 @@ test "only the chances have ranges while no kinds are thought to be unseen" {
   }
 
   expect_only_chances(sessions_of_ten_new_kinds(1))
+}
+
+test "the gain's range is the gain from the low ends and from the high ends" {
+  birds = sixteen_birds()
+  expect rounded(birds.expected_gain_range(16, :percent_95), 4) == "0.0509 to 9.4552"
+  expect rounded(birds.expected_gain_range(16, :percent_99), 4) == "0.0000 to 13.1069"
+  expect birds.expected_gain_range(0, :percent_95) == Range { low: 0.0, high: 0.0 }
+  expect rounded(hundred_sessions().expected_gain_range(100, :percent_95), 3) == "11.943 to 29.832"
+}
+
+test "the gain's range isn't limited to one kind for each session, as the chance's is" {
+  survey = sessions_of_ten_new_kinds(2)
+  expect rounded(survey.expected_gain_range(1, :percent_95), 3) == "5.577 to 14.451"
+}
+
+test "the gain has a range for the least and the most effort in the largest survey" {
+  birds = most_sessions()
+  next = birds.expected_gain_range(1, :percent_95) else panic("some kinds are unseen")
+  expect next.low == 0.0 and next.high.is_near(8.98363e-19, 0.000005e-19)
+  expect rounded(birds.expected_gain_range(Int.max_value(), :percent_95), 4) == "0.0000 to 6.9114"
 }
