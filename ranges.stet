@@ -14,17 +14,15 @@ pub data Range { low: F64, high: F64 }
 // A number of kinds, which a Map's size limits.
 type Kinds = Int where 0 <= it < 1 << 32
 
-const million = 1_000_000
-
-// A float couldn't hold these exactly.
-table z_in_millionths(level: Level) -> Int {
-  :percent_80 => 1_281_552
-  :percent_90 => 1_644_854
-  :percent_95 => 1_959_964
-  :percent_99 => 2_575_829
+// A float holds these exactly, as it couldn't z itself.
+table z_in_millionths(level: Level) -> F64 {
+  :percent_80 => 1_281_552.0
+  :percent_90 => 1_644_854.0
+  :percent_95 => 1_959_964.0
+  :percent_99 => 2_575_829.0
 }
 
-fn z_of(level: Level) -> F64 { F64(z_in_millionths(level)) / F64(million) }
+fn z_of(level: Level) -> F64 { z_in_millionths(level) / 1e6 }
 
 // The range for the chance that the next of these `trials` finds something new.
 pub fn chance(once: Kinds, twice: Kinds, trials: Int, level: Level) -> Range {
@@ -33,6 +31,11 @@ pub fn chance(once: Kinds, twice: Kinds, trials: Int, level: Level) -> Range {
   claim 0.0 <= result.low <= estimates.good_turing(once, trials) <= result.high <= 1.0
 
   if trials == 0 { return Range { low: 0.0, high: 1.0 } }
+  prove 1.0 <= F64(trials) <= 1e19
+  prove 0.0 <= F64(once) <= 5e9
+  prove 0.0 <= once_low(once, twice, level) / F64(trials) <= F64(once) / F64(trials)
+  prove F64(once) / F64(trials) <= once_high(once, twice, level) / F64(trials)
+  prove if once >= trials { once_high(once, twice, level) / F64(trials) >= 1.0 }
   Range {
     low: min(once_low(once, twice, level) / F64(trials), 1.0),
     high: min(once_high(once, twice, level) / F64(trials), 1.0),
@@ -41,28 +44,49 @@ pub fn chance(once: Kinds, twice: Kinds, trials: Int, level: Level) -> Range {
 
 // README.md's H, the high end for how many kinds a survey like this sees once on average.
 fn once_high(once: Kinds, twice: Kinds, level: Level) -> F64 {
+  claim F64(once) + 0.5 <= result <= 1e10
+
   z = z_of(level)
+  prove 1.2 <= z <= 2.6
+  prove 0.0 <= F64(once) <= 5e9
+  prove 0.0 <= F64(once + 2 * twice) <= 2e10
   F64(once) + z * z / 2.0 + z * (F64(once + 2 * twice) + z * z / 4.0).sqrt()
 }
 
-// README.md's L, the low end. Its two terms can cancel and leave just their rounding errors. So
-// this goes by L H = once² - 2 z² twice, which is exact in integers.
+// README.md's L, the low end. Its two terms can cancel and leave just their rounding errors, so
+// this goes by L H = once² - 2 z² twice. Floats hold those factors exactly in millionths, and
+// `mul_add` subtracts from their products before it rounds.
 fn once_low(once: Kinds, twice: Kinds, level: Level) -> F64 {
-  scaled_once = i128(once) * million
-  scaled_z = i128(z_in_millionths(level))
-  product = scaled_once * scaled_once - 2 * scaled_z * scaled_z * twice
-  if product <= 0 { return 0.0 }
-  F64(product) / F64(million * million) / once_high(once, twice, level)
+  claim 0.0 <= result <= F64(once)
+
+  if once == 0 { return 0.0 }
+
+  f1 = F64(once) * 1e6
+  f2 = F64(twice)
+  z = z_in_millionths(level)
+  weight = 2.0 * z * z
+  prove 1.0 <= F64(once) <= 5e9
+  prove 1e6 <= f1 <= 6e15
+  prove 0.0 <= f2 <= 5e9
+  prove 1e12 <= weight <= 2e13
+  rounded = weight * f2
+  rounding_error = weight.mul_add(f2, -rounded)
+  product = f1.mul_add(f1, -rounded) - rounding_error
+  prove 0.0 <= rounded <= 2e23
+  prove rounding_error.abs() <= rounded * 1e-15 + 1e-10
+  prove -1e24 <= product <= 1e32
+  prove product <= f1 * f1 * 1.00000000000001
+  max(product, 0.0) / 1e12 / once_high(once, twice, level)
 }
 
 // Chao's log-normal interval for the unseen kinds, when `seen` kinds have been seen.
 pub fn unseen(once: Kinds, twice: Kinds, seen: Kinds, samples: Int, level: Level) -> Range? {
+  spec f0 = estimates.chao(once, twice, samples)
+
   require once <= seen, samples >= 0
 
-  claim (result is none) == (estimates.chao(once, twice, samples) == 0.0)
-  claim if result is some(range) {
-    0.0 <= range.low <= estimates.chao(once, twice, samples) <= range.high
-  }
+  claim (result is none) == (f0 == 0.0)
+  claim if result is some(range) { 0.0 <= range.low <= f0 <= range.high }
 
   estimate = estimates.chao(once, twice, samples)
   if estimate == 0.0 { return none }
@@ -70,6 +94,14 @@ pub fn unseen(once: Kinds, twice: Kinds, seen: Kinds, samples: Int, level: Level
   // exp and log1p promise nothing that a proof can use, so the claim rests on this limit. It should
   // never change the factor, which is what its tested claim checks.
   factor = spread_factor(once, twice, seen, samples, level).max_ignoring_nan(1.0)
+  within_factor(estimate, factor)
+}
+
+fn within_factor(estimate: F64, factor: F64) -> Range {
+  proved require 1e-20 <= estimate <= 1e39, factor >= 1.0
+
+  claim 0.0 <= result.low <= estimate <= result.high
+
   Range { low: estimate / factor, high: estimate * factor }
 }
 
@@ -90,6 +122,26 @@ fn spread_factor(once: Kinds, twice: Kinds, seen: Kinds, samples: Int, level: Le
   }
 
   (z_of(level) * (variance / (f0 * f0)).log1p().sqrt()).exp()
+}
+
+// The range for how many kinds there are in all.
+pub fn richness(once: Kinds, twice: Kinds, seen: Kinds, samples: Int, level: Level) -> Range? {
+  spec f0 = estimates.chao(once, twice, samples)
+
+  require once <= seen, samples >= 0
+
+  claim (result is none) == (f0 == 0.0)
+  claim if result is some(range) { F64(seen) <= range.low <= F64(seen) + f0 <= range.high }
+
+  remaining = try unseen(once, twice, seen, samples, level)
+  proof adding_keeps_order(seen, remaining.low, f0, remaining.high)
+  Range { low: F64(seen) + remaining.low, high: F64(seen) + remaining.high }
+}
+
+proof fn adding_keeps_order(seen: Kinds, low: F64, middle: F64, high: F64) {
+  require 0.0 <= low <= middle <= high
+
+  claim F64(seen) <= F64(seen) + low <= F64(seen) + middle <= F64(seen) + high
 }
 
 // The range for how many new kinds `more` samples will find.

@@ -350,8 +350,7 @@ pub fn Survey.richness_range(self, level: Level) -> Range? {
   claim (result is none) == (@unseen() == 0.0)
   claim if result is some(range) { F64(@kinds()) <= range.low <= @richness() <= range.high }
 
-  unseen = try @unseen_range(level)
-  Range { low: F64(@kinds()) + unseen.low, high: F64(@kinds()) + unseen.high }
+  ranges.richness(@kinds_seen(1), @kinds_seen(2), @kinds(), @samples, level)
 }
 
 // The range around `expected_gain`, or none while `unseen` is 0.
