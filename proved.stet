@@ -1,6 +1,7 @@
 // Claims about several calls. The package's users can't import this file.
 import ./counts { order_after, present_in }
-import ./unseen { Advice, Problem, StopRule, Survey }
+import ./ranges
+import ./unseen { Advice, Level, Problem, StopRule, Survey }
 
 // A rebuilt survey can stand in for its original, since the two start alike (`rebuild`), surveys
 // that are alike give the same answers (`answers_agree`), and each call treats them the same and
@@ -140,6 +141,28 @@ fn outcomes_agree<Kind: Key + Copy + Owned>(
   outcome(edit a, call, into_a) == outcome(edit b, call, into_b)
 }
 
+// Asking to be surer never makes anyone stop sooner.
+fn lower_level_stops_too<Kind: Key + Copy + Owned>(
+  survey: Survey<Kind>,
+  rule: StopRule,
+  lower: Level,
+  higher: Level,
+) -> Bool {
+  require Int(lower) < Int(higher)
+
+  claim result
+
+  proof ranges.chance_rises_with_level(
+    survey.kinds_seen(1),
+    survey.kinds_seen(2),
+    survey.samples,
+    lower,
+    higher,
+  )
+  if survey.cautious_advice(rule, higher) is not :stop { return true }
+  survey.cautious_advice(rule, lower) is :stop and survey.advice(rule) is :stop
+}
+
 // A generic function is proved only for the types that something calls it with, so these calls have
 // all of the package's claims proved for several types of kind. A user's release proves them again
 // for the user's own type, and fails if it can't, so a proof mustn't suit just one type.
@@ -151,6 +174,7 @@ fn use_all<Kind: Key + Copy + Owned>(kind: Kind, session: [Kind], rule: StopRule
   survey.merge(survey)
   _ = (survey.count(kind), survey.counts().size, survey.tally())
   _ = (survey.chance_per_observation(), survey.richness(), survey.expected_gain(1))
+  _ = lower_level_stops_too(survey, rule, :percent_80, :percent_99)
 
   var rebuilt = rebuild(survey)
   _ = answers_agree(rebuilt, survey, 1, 1, rule)

@@ -5,7 +5,8 @@ must not panic
 
 import ./estimates
 
-// The confidence level of a range. A higher level gives a wider range.
+// The confidence level of a range. They're listed lowest first, and a higher one gives a wider
+// range.
 pub type Level = percent_80 | percent_90 | percent_95 | percent_99
 
 // Both ends are included.
@@ -40,6 +41,36 @@ pub fn chance(once: Kinds, twice: Kinds, trials: Int, level: Level) -> Range {
     low: min(once_low(once, twice, level) / F64(trials), 1.0),
     high: min(once_high(once, twice, level) / F64(trials), 1.0),
   }
+}
+
+pub proof fn chance_rises_with_level(
+  once: Kinds,
+  twice: Kinds,
+  trials: Int,
+  lower: Level,
+  higher: Level,
+) {
+  require trials >= 0, Int(lower) < Int(higher)
+
+  claim chance(once, twice, trials, lower).high <= chance(once, twice, trials, higher).high
+
+  prove 1.2 <= z_of(lower) <= 2.6 and 1.2 <= z_of(higher) <= 2.6
+  prove z_of(lower) + 0.3 <= z_of(higher)
+  prove 0.0 <= F64(once) <= 5e9
+  prove 0.0 <= F64(once + 2 * twice) <= 2e10
+  prove once_high(once, twice, lower) <= once_high(once, twice, higher)
+
+  if trials > 0 {
+    dividing_keeps_order(once_high(once, twice, lower), once_high(once, twice, higher), F64(trials))
+  }
+}
+
+proof fn dividing_keeps_order(less: F64, more: F64, divisor: F64) {
+  require 0.0 <= less <= more, 1.0 <= divisor <= 1e19
+
+  claim min(less / divisor, 1.0) <= min(more / divisor, 1.0)
+
+  prove less / divisor <= more / divisor
 }
 
 // README.md's H, the high end for how many kinds a survey like this sees once on average.
