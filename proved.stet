@@ -4,8 +4,8 @@ import ./ranges
 import ./unseen { Advice, Level, Problem, StopRule, Survey }
 
 // A rebuilt survey can stand in for its original, since the two start alike (`rebuild`), surveys
-// that are alike give the same answers (`answers_agree`), and each call treats them the same and
-// leaves them alike (`outcomes_agree`). A new call or answer needs adding to those.
+// that are alike give the same answers (`answers_agree`, `ranges_agree`), and each call treats them
+// the same and leaves them alike (`outcomes_agree`). A new call or answer needs adding to those.
 spec fn are_alike<Kind: Key + Copy + Owned>(a: Survey<Kind>, b: Survey<Kind>) -> Bool {
   a.sort == b.sort
     and a.samples == b.samples
@@ -65,6 +65,26 @@ fn answers_agree<Kind: Key + Copy + Owned>(
     and a.richness() == b.richness()
     and a.expected_gain(more) == b.expected_gain(more)
     and a.advice(rule) == b.advice(rule)
+}
+
+fn ranges_agree<Kind: Key + Copy + Owned>(
+  a: Survey<Kind>,
+  b: Survey<Kind>,
+  more: Int,
+  rule: StopRule,
+  level: Level,
+) -> Bool {
+  require more >= 0
+
+  claim if are_alike(a, b) { result }
+
+  proof tallies_agree(a, b)
+  a.chance_of_new_range(level) == b.chance_of_new_range(level)
+    and a.chance_per_observation_range(level) == b.chance_per_observation_range(level)
+    and a.unseen_range(level) == b.unseen_range(level)
+    and a.richness_range(level) == b.richness_range(level)
+    and a.expected_gain_range(more, level) == b.expected_gain_range(more, level)
+    and a.cautious_advice(rule, level) == b.cautious_advice(rule, level)
 }
 
 proof fn tallies_agree<Kind: Key + Copy + Owned>(a: Survey<Kind>, b: Survey<Kind>) {
@@ -178,6 +198,7 @@ fn use_all<Kind: Key + Copy + Owned>(kind: Kind, session: [Kind], rule: StopRule
 
   var rebuilt = rebuild(survey)
   _ = answers_agree(rebuilt, survey, 1, 1, rule)
+  _ = ranges_agree(rebuilt, survey, 1, rule, :percent_95)
   _ = outcomes_agree(edit rebuilt, edit survey, :merge, Survey<Kind>.new(), Survey<Kind>.new())
   survey.advice(rule)
 }

@@ -1,5 +1,5 @@
 // Compares a survey with a plain list of all its samples, which is recounted after each step.
-import unseen { Problem, Row, Sort, StopRule, Survey }
+import unseen { Level, Problem, Row, Sort, StopRule, Survey }
 
 // With only five, samples often have a kind in common.
 type Moth = hawk | tiger | ermine | carpet | pug
@@ -175,6 +175,14 @@ fn expect_same_answers(a: Survey<Moth>, b: Survey<Moth>) {
   expect a.chance_of_new() == b.chance_of_new() and a.advice(rule) == b.advice(rule)
   expect a.chance_per_observation() == b.chance_per_observation()
   expect a.richness() == b.richness() and a.expected_gain(10) == b.expected_gain(10)
+  for level in Level.all {
+    expect a.chance_of_new_range(level) == b.chance_of_new_range(level)
+    expect a.chance_per_observation_range(level) == b.chance_per_observation_range(level)
+    expect a.unseen_range(level) == b.unseen_range(level)
+    expect a.richness_range(level) == b.richness_range(level)
+    expect a.expected_gain_range(10, level) == b.expected_gain_range(10, level)
+    expect a.cautious_advice(rule, level) == b.cautious_advice(rule, level)
+  }
 }
 
 test "a rebuilt survey answers as the original does, then and later" (

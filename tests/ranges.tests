@@ -149,3 +149,16 @@ test "the gain has a range for the least and the most effort in the largest surv
   expect next.low == 0.0 and next.high.is_near(8.98363e-19, 0.000005e-19)
   expect rounded(birds.expected_gain_range(Int.max_value(), :percent_95), 4) == "0.0000 to 6.9114"
 }
+
+test "a summary has exactly the ranges of its sessions" {
+  original = hundred_sessions()
+  var rebuilt = Survey<Int>.new()
+  rebuilt.observe_summary(100, original.counts())
+
+  level = each(Level.all)
+  expect rebuilt.chance_of_new_range(level) == original.chance_of_new_range(level)
+  expect rebuilt.chance_per_observation_range(level) == original.chance_per_observation_range(level)
+  expect rebuilt.unseen_range(level) == original.unseen_range(level)
+  expect rebuilt.richness_range(level) == original.richness_range(level)
+  expect rebuilt.expected_gain_range(100, level) == original.expected_gain_range(100, level)
+}
