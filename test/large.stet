@@ -1,9 +1,29 @@
-// Runs millions of observations through a real build, asking for advice after each sample, and
-// checks the tally against what it must be.
-import unseen { Row, StopRule, Survey }
+// Runs millions of observations through a real build, asking for advice and ranges after each
+// sample, and checks the tally against what it must be.
+import unseen { Range, Row, StopRule, Survey }
 
 const kinds = 1_000_000
 const never_stop = StopRule { min_samples: 1000, threshold: 0.0 }
+
+fn check_range(range: Range?, estimate: F64?) {
+  ends = range else return
+  if not (estimate is some(value) and ends.low <= value <= ends.high and ends.high.is_finite()) {
+    panic("{ends} isn't a finite range around its estimate")
+  }
+}
+
+fn check_ranges(survey: Survey<Text>) {
+  check_range(survey.chance_of_new_range(:percent_80), survey.chance_of_new())
+  check_range(survey.chance_per_observation_range(:percent_80), survey.chance_per_observation())
+  check_range(survey.unseen_range(:percent_80), survey.unseen())
+  check_range(survey.richness_range(:percent_80), survey.richness())
+  check_range(survey.expected_gain_range(kinds, :percent_80), survey.expected_gain(kinds))
+
+  rule = StopRule { min_samples: 1000, threshold: 0.2 }
+  if survey.cautious_advice(rule, :percent_80) is :stop and survey.advice(rule) is not :stop {
+    panic("cautious advice stopped first")
+  }
+}
 
 // Kind k is in k % 4 + 1 samples, which each have just that kind.
 fn uneven_survey(by_session: Bool) -> Survey<Text> {
@@ -14,6 +34,7 @@ fn uneven_survey(by_session: Bool) -> Survey<Text> {
       name = "kind {kind}"
       if by_session { survey.observe_session([name]) } else { survey.observe(name) }
       if survey.advice(never_stop) is :stop { panic("a threshold of 0 advised stopping") }
+      check_ranges(survey)
     }
   }
 

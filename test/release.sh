@@ -13,7 +13,7 @@ cd "$work/app"
 stet add "$package" field/unseen
 
 cat > src/main.stet <<'END'
-import field/unseen { StopRule, Survey }
+import field/unseen { Level, StopRule, Survey }
 
 fn main() {
   var crash_hashes = Survey<u64>.new()
@@ -28,6 +28,12 @@ fn main() {
   singly.observe(1)
   Console.print("{singly.chance_per_observation()} {singly.expected_gain(1) is none}")
   Console.print("{singly.advice(StopRule { min_samples: 1, threshold: 0.5 })}")
+
+  level = Level.percent_95
+  Console.print("{singly.chance_of_new_range(level) == singly.chance_per_observation_range(level)}")
+  Console.print("{singly.unseen_range(level) is none} {singly.richness_range(level) is none}")
+  Console.print("{singly.expected_gain_range(1, level) is none}")
+  Console.print("{singly.cautious_advice(StopRule { min_samples: 2, threshold: 0.5 }, level)}")
 }
 END
 
@@ -35,4 +41,8 @@ stet release
 test "$(out/main)" = "2
 4 1
 1 true
-keep_going"
+keep_going
+true
+true true
+true
+too_early"
