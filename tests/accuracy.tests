@@ -1,7 +1,7 @@
 // Samples populations whose makeup is known, and compares the estimates with the truth. Unlike the
 // worked examples, this would catch a formula that was remembered wrongly.
 import random
-import unseen { StopRule, Survey }
+import unseen { Range, StopRule, Survey }
 
 const seeds = 40
 
@@ -118,4 +118,29 @@ test "someone who stops on cautious advice seldom leaves a chance above their th
   }
 
   expect plain_misses > tries / 3 and cautious_misses <= tries / 20
+}
+
+fn holds(range: Range?, truth: F64) -> Bool {
+  range is some(ends) and ends.low <= truth <= ends.high
+}
+
+test "95% ranges mostly hold the truth when kinds are equally common" {
+  chances = population(150, 0.0)
+  all = surveys(chances, each(Method.all), 300)
+
+  // About 38 of the 40 are expected, and this leaves room for chance.
+  most = 34
+  expect most <= all.count(survey => holds(survey.richness_range(:percent_95), 150.0))
+  expect most <= all.count(survey => {
+    holds(survey.chance_of_new_range(:percent_95), true_gain(survey, chances, 1))
+  })
+
+  expect most <= all.count(survey => {
+    holds(survey.expected_gain_range(300, :percent_95), true_gain(survey, chances, 300))
+  })
+}
+
+test "the true richness is above its range when many kinds are very rare" {
+  all = surveys(population(2000, 1.5), :singly, 300)
+  expect all.all(survey => survey.richness_range(:percent_95) is some(ends) and ends.high < 2000.0)
 }
