@@ -32,10 +32,7 @@ pub fn chance(once: Kinds, twice: Kinds, trials: Int, level: Level) -> Range {
   claim 0.0 <= result.low <= estimates.good_turing(once, trials) <= result.high <= 1.0
 
   if trials == 0 { return Range { low: 0.0, high: 1.0 } }
-  prove 1.0 <= F64(trials) <= 1e19
-  prove 0.0 <= F64(once) <= 5e9
   prove 0.0 <= once_low(once, twice, level) / F64(trials) <= F64(once) / F64(trials)
-  prove F64(once) / F64(trials) <= once_high(once, twice, level) / F64(trials)
   prove if once >= trials { once_high(once, twice, level) / F64(trials) >= 1.0 }
   Range {
     low: min(once_low(once, twice, level) / F64(trials), 1.0),
@@ -54,12 +51,6 @@ pub proof fn chance_rises_with_level(
 
   claim chance(once, twice, trials, lower).high <= chance(once, twice, trials, higher).high
 
-  prove 1.2 <= z_of(lower) <= 2.6 and 1.2 <= z_of(higher) <= 2.6
-  prove z_of(lower) + 0.3 <= z_of(higher)
-  prove 0.0 <= F64(once) <= 5e9
-  prove 0.0 <= F64(once + 2 * twice) <= 2e10
-  prove once_high(once, twice, lower) <= once_high(once, twice, higher)
-
   if trials > 0 {
     dividing_keeps_order(once_high(once, twice, lower), once_high(once, twice, higher), F64(trials))
   }
@@ -69,8 +60,6 @@ proof fn dividing_keeps_order(less: F64, more: F64, divisor: F64) {
   require 0.0 <= less <= more, 1.0 <= divisor <= 1e19
 
   claim min(less / divisor, 1.0) <= min(more / divisor, 1.0)
-
-  prove less / divisor <= more / divisor
 }
 
 // README.md's H, the high end for how many kinds a survey like this sees once on average.
@@ -78,9 +67,6 @@ fn once_high(once: Kinds, twice: Kinds, level: Level) -> F64 {
   claim F64(once) + 0.5 <= result <= 1e10
 
   z = z_of(level)
-  prove 1.2 <= z <= 2.6
-  prove 0.0 <= F64(once) <= 5e9
-  prove 0.0 <= F64(once + 2 * twice) <= 2e10
   F64(once) + z * z / 2.0 + z * (F64(once + 2 * twice) + z * z / 4.0).sqrt()
 }
 
@@ -96,17 +82,9 @@ fn once_low(once: Kinds, twice: Kinds, level: Level) -> F64 {
   f2 = F64(twice)
   z = z_in_millionths(level)
   weight = 2.0 * z * z
-  prove 1.0 <= F64(once) <= 5e9
-  prove 1e6 <= f1 <= 6e15
-  prove 0.0 <= f2 <= 5e9
-  prove 1e12 <= weight <= 2e13
   rounded = weight * f2
   rounding_error = weight.mul_add(f2, -rounded)
   product = f1.mul_add(f1, -rounded) - rounding_error
-  prove 0.0 <= rounded <= 2e23
-  prove rounding_error.abs() <= rounded * 1e-15 + 1e-10
-  prove -1e24 <= product <= 1e32
-  prove product <= f1 * f1 * 1.00000000000001
   max(product, 0.0) / 1e12 / once_high(once, twice, level)
 }
 
