@@ -1,6 +1,6 @@
 # unseen
 
-A Stet package that tells you when to stop looking. Feed it the kinds that you observe, such as crash types or species. From how many were seen once, twice and more, it estimates the chance that the next sample is new, how many kinds there are in all, and what more effort would find.
+A Stet package that tells you when to stop looking. Feed it the kinds that you observe, such as crash types or species. From how many were seen once, twice and more, it estimates the chance that the next sample is new, how many kinds there are in all, and what more effort would find. It can also say how sure each estimate is.
 
 Add it to your project with `stet add PATH/TO/THIS/FOLDER field/unseen`, and then:
 
@@ -48,6 +48,9 @@ A kind is any type that can be a Map's key and owns its data, such as a Text, an
 | `richness()`, `unseen()` | A lower estimate of the kinds in all, and of those not yet seen. |
 | `expected_gain(more_samples)` | The new kinds expected from that many more samples. It's none until there are two samples. |
 | `advice(rule)` | `:too_early` before `min_samples`, then `:stop` while `chance_of_new()` is below `threshold`, and otherwise `:keep_going`. |
+| `chance_of_new_range(level)`, `chance_per_observation_range(level)` | A `Range` around each chance, with a `low` end and a `high` end. |
+| `richness_range(level)`, `unseen_range(level)`, `expected_gain_range(more_samples, level)` | A `Range` around each of those. It's none while `unseen()` is 0, since a range of no width would claim certainty. |
+| `cautious_advice(rule, level)` | The same as `advice`, except that `:stop` becomes `:not_sure_yet` unless the high end of `chance_of_new_range` is below `threshold` too. |
 
 The first four can fail with a `Problem`, and then change nothing. If a call has several, it gives the first of these:
 
@@ -58,7 +61,38 @@ The first four can fail with a `Problem`, and then change nothing. If a call has
 | `:mixed_sorts` | The call would add samples of the other sort. One that adds no samples is never a mix. |
 | `:too_many` | The samples or the observations wouldn't fit in an Int. |
 
-Recording a kind, every estimate and the advice take constant time on average, so you can ask after each sample. The time for a summary or a merge depends on the kinds that it brings, and not on the samples. Memory grows with the number of kinds, and not with the observations.
+Recording a kind, every estimate, every range and both forms of advice take constant time on average, so you can ask after each sample. The time for a summary or a merge depends on the kinds that it brings, and not on the samples. Memory grows with the number of kinds, and not with the observations.
+
+## Ranges and cautious advice
+These take a `Level`, which is `:percent_80`, `:percent_90`, `:percent_95` or `:percent_99`.
+
+```stet
+import field/unseen { StopRule, Survey }
+
+fn main() {
+  var birds = Survey<Text>.new()
+  birds.observe("wren", 94)
+  for bird in ["robin", "robin", "owl", "kite", "rook", "swift"] { birds.observe(bird) }
+
+  chance = birds.chance_of_new_range(:percent_95)
+  Console.print("{chance.low.to_fixed(3)} to {chance.high.to_fixed(3)}")  // 0.007 to 0.111
+  if birds.richness_range(:percent_95) is some(kinds) {
+    Console.print("{kinds.low.to_fixed(0)} to {kinds.high.to_fixed(0)} kinds")  // 7 to 70
+  }
+
+  // The chance is estimated as 0.04, so `advice` would say to stop.
+  match birds.cautious_advice(StopRule { min_samples: 60, threshold: 0.1 }, :percent_95) {
+    :too_early => Console.print("too early to say")
+    :keep_going => Console.print("keep going")
+    :not_sure_yet => Console.print("not sure yet")  // This one, since 0.111 isn't below 0.1.
+    :stop => Console.print("time to stop")
+  }
+}
+```
+
+Neither form of advice is final, since a new kind can turn a `:stop` back. The ranges have two limits:
+- The richness range surrounds a lower estimate, so with many very rare kinds the truth lies above it.
+- All ranges are too narrow if kinds tend to turn up together in sessions.
 
 ## Carrying on later
 Store a survey's `sort`, its `counts()` in their order, and its `samples`. This rebuilds it from those:
@@ -94,25 +128,40 @@ With n samples, f1 kinds seen once and f2 seen twice:
 - Richness tends to be low, since very rare kinds leave no trace. It isn't a guaranteed bound, and by chance it can be too high.
 - The gain levels off at `unseen()`, so it runs low beyond about twice your effort so far. With one kind seen once and none twice, both are 0 although the chance of a new kind isn't.
 - The chance is 0 whenever no kind has been seen just once, which easily happens early. So make `min_samples` at least 3 / `threshold`.
-- Stopping at the first `:stop` favors a chance that happens to be low. The true chance is then often above the threshold, and sometimes twice it, so leave a margin.
+- Stopping at the first `:stop` favors a chance that happens to be low. The true chance is then often above the threshold, and sometimes twice it, so leave a margin or use `cautious_advice`. In simulated surveys with a threshold of 0.05, the true chance was still above it after about half of the plain stops, and about 2% of the cautious ones at 95%.
+
+For the ranges, S kinds have been seen, and A is (n − 1)/n. At the four levels, z is 1.281552, 1.644854, 1.959964 and 2.575829. L and H are f1 + z²/2 minus and plus z √(f1 + 2 f2 + z²/4), with L at least 0.
+
+| Range | Formula |
+|-|-|
+| Chance of a new kind | L / n to H / n, each at most 1, and 0 to 1 if n is 0. Per observation, n is the number of observations. |
+| Unseen kinds (Chao's log-normal interval) | f0 / C to f0 × C, where C is exp(z √ln(1 + V / f0²)). V is f2 (A r²/2 + A² r³ + A² r⁴/4), where r is f1 / f2. If f2 is 0, V is f0 + A² f1 (2 f1 − 1)²/4 − A² f1⁴ / (4 (S + f0)). |
+| Richness | S plus each of those ends. |
+| Gain | The gain with L for f1 and f0 / C for f0, to the gain with H and f0 × C. |
 
 ## What's proved
 These are proved for surveys of Text, Int, u64, u8, one record and one variant. The code is the same for other kinds, and your own release proves the claims that it needs again for your type.
 - An observation, a session, a summary or a merge adds exactly what it was given to each kind's count and to the totals. It's refused exactly for the reasons above, with the first that applies, and then changes nothing.
 - No survey holds both sorts. It has a sort exactly when it has a sample, each call that adds samples leaves it with their sort, and no call changes a sort that's settled.
-- Rebuilding a survey as above is never refused, and the result gives every answer that the original does, then and after any further calls. That includes refusals, and being merged into another survey. Storing the numbers is up to you.
+- Rebuilding a survey as above is never refused, and the result gives every answer that the original does, then and after any further calls. That includes ranges, cautious advice, refusals, and being merged into another survey. Storing the numbers is up to you.
 - Kinds are listed in the order of discovery. Those already seen keep their places, and new ones follow, in the order that the session, the summary or the other survey first had them.
 - The tally always says what a recount would, and adds up to exactly the kinds and observations recorded, including after merges. Its rows are rarest first, with no count repeated.
 - `unseen()` follows the formula above, to within 1 part in 10^14 for rounding. It's above 0 exactly when there are at least two samples, a kind seen once, and another seen once or twice.
 - Richness is the kinds seen plus `unseen()`. It's finite, and never below the number of kinds seen.
 - There's a gain exactly when there are at least two samples. It's from 0 to `unseen()`, never NaN, and 0 for no more samples. The proof can't see into the logarithm and the exponential, so the bounds hold because the code limits the share of `unseen()` to between 0 and 1 on every call.
 - Both chances follow the formula above, and are from 0 to 1.
-- Stopping is advised exactly when the minimum sample has been reached and the chance is below the threshold. It's never advised before the first sample.
+- `advice` says to stop exactly when the minimum sample has been reached and the chance is below the threshold. It never does before the first sample.
+- Every range holds its own estimate, rounding included. It never goes below the kinds seen for richness, outside 0 to 1 for a chance, or below 0 for the rest. Apart from the chances, that rests on limits that the code applies on every call: C is at least 1, and neither end of the gain can pass its estimate.
+- The unseen kinds, the richness and the gain have a range exactly when `unseen()` is above 0. The gain's is 0 to 0 for no more samples.
+- Cautious advice says too early or keep going exactly when `advice` does. It says stop exactly when `advice` does and the chance's high end is below the threshold, and then it says stop at every lower level too.
 - No call panics, if it passes the run-time checks below and memory lasts. The package has no unproved guards, so no count or total can overflow.
 
 **Only tested:**
 - That the gain follows the formula above and grows with effort, and that limiting its share never changes it. The proof alone would allow a gain that's always 0, so tests compare it with the formula on drawn surveys of up to 2^62 samples.
-- That the estimates come near the truth for simulated populations.
+- That the ranges follow the formulas above, that a tiny end keeps its precision, and that those limits never change an end. The proof alone would allow ranges that are far too narrow or too wide, and so a cautious stop that comes too soon.
+- That the high ends of the unseen kinds, the richness and the gain are finite. Tests try the formulas for up to 2^32 − 1 kinds, 2^63 − 1 samples and as many more.
+- That the estimates come near the truth for simulated populations, that their ranges mostly hold it, and that a cautious stop seldom comes too soon.
+- That ranges and cautious advice are quick enough to ask for after every sample. test/large.stet does, with a million kinds.
 - That a summary's time doesn't depend on its sessions. A test records 2^63 − 1 of them.
 - That a program which adds the package can be released. test/release.sh tries one, whose kinds are u64.
 
