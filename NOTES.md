@@ -1,10 +1,12 @@
 # Notes
 
 ## Open questions about the spec
-None.
+- What should combining do when both kinds were seen in the same session? The ticket adds their counts, but a kind counts once in a session, and a survey doesn't know which sessions they shared.
+  - If the sum is above the number of sessions, as for "a" and "b" after one session of both, the call is refused, although the ticket names no refusal. No summary can have such a count, so the survey couldn't be rebuilt (rule 7), and capping the count would lose observations (rule 11).
+  - Otherwise the count is the sum, as the ticket says, so a session that had both counts twice. That makes the kind look better known than it is, which can advise stopping too soon.
 
 ## Rules that must always hold
-1. Every observation I feed in is counted exactly once, under its own kind, and a call that's refused changes nothing.
+1. Every observation I feed in is counted exactly once, under its own kind or the one that I've combined it into, and a call that's refused changes nothing.
 2. The tally of kinds seen once, twice and so on always matches the counts, and adds up to exactly the kinds and observations received.
 3. Merging two surveys gives what one survey of all their samples would have, and a summary of sessions adds just what merging those sessions would.
 4. The estimated richness is never below the number of kinds I've already seen.
@@ -14,6 +16,8 @@ None.
 8. No survey ever holds both single observations and sessions.
 9. Every range holds its own estimate, rounding included. It never goes below the kinds I've seen for richness, outside 0 to 1 for a chance, or below 0 for the rest.
 10. Cautious advice never says stop unless the plain advice does, and the cautious advice at every lower level does too.
+11. Combining two kinds never loses or invents an observation.
+12. Combining changes no count but those of the two kinds that I name.
 
 ## Other rules
 - A kind counts once in a session, however often it turns up. Sightings within a session come in clumps, and counting each would make a rare kind look well known.
@@ -28,6 +32,10 @@ None.
 - A summary is refused whole if its number of sessions or a count is negative, or, with a problem of its own, if a count is above its number of sessions. Its time depends on its kinds, and not on its sessions.
 - Where a call has several problems, the first of these is given: a negative number, a count above the sessions, a mix, a total that wouldn't fit.
 - Kinds are listed in the order they were discovered, which within a session is the order they're first listed. A merge or a summary adds its new kinds after those, in its own order.
+- Combining gives the kept kind the sum of the two counts, and the earlier of their places. If the kept kind hasn't been seen, that's a rename. If the dropped kind hasn't been seen, or the two are the same, nothing changes and it isn't refused.
+- Combining isn't sampling, so it leaves the samples, the observations and the sort alone. Its time depends on the kinds, and not on the samples.
+- A dropped name isn't remembered. If it arrives again, by any call, it's a new kind.
+- A combine that's refused fails with a type of its own, so a user's `match` on `Problem` needs no edit.
 - Observing a kind 0 times, or giving it a count of 0 in a summary, is allowed, and doesn't make it seen. `kinds_seen(0)` is 0, and not an estimate of the unseen kinds.
 - Neither advice is final. A new kind after `:stop` can turn it back.
 - A threshold of 0 never advises stopping.
