@@ -112,3 +112,14 @@ pub fn Counts.merge(edit self, other: Counts<Kind>) {
     @add(kind, count)
   }
 }
+
+// A Map can't replace a key in its place, so this counts everything again under the new name. The
+// kept kind then lands wherever the first of the two was.
+pub fn Counts.combine(edit self, drop: Kind, keep: Kind) {
+  var combined = Counts<Kind>.new()
+  for kind, count in @by_kind {
+    combined.add(if kind == drop { keep } else { kind }, count)
+  }
+
+  self = combined
+}

@@ -200,6 +200,26 @@ pub fn Survey.merge(edit self, other: Survey<Kind>) fails Problem {
   @sort = other.sort else @sort
 }
 
+// Why `combine` was refused. The two kinds must have shared a session, in which one kind can count
+// only once, and the survey doesn't know how many they shared.
+pub data CountAboveSessions {}
+
+CountAboveSessions is Shown {
+  fn text(self) -> Text {
+    "a combined count can't be above the survey's number of sessions"
+  }
+}
+
+// Makes two kinds one. `keep` gets the sum of their counts and the earlier of their places, and
+// `drop` is forgotten. A session that had both is counted twice.
+pub fn Survey.combine(edit self, drop: Kind, keep: Kind) fails CountAboveSessions {
+  if drop == keep or @count(drop) == 0 { return }
+
+  // No summary can have such a count, so the survey couldn't be rebuilt.
+  if @count(drop) > @samples - @count(keep) { fail CountAboveSessions {} }
+  @seen.combine(drop, keep)
+}
+
 fn Survey.would_mix(self, sort: Sort) -> Bool { @sort is some(held) and held != sort }
 
 fn Survey.has_room(self, samples: Int, observations: Int) -> Bool {

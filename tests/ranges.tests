@@ -1,21 +1,8 @@
 // Checks the ranges against answers that were worked out elsewhere.
 import unseen { Level, Range, Survey }
-import ./surveys { mostly_one_kind, with_rare_kinds }
+import ./surveys { mostly_one_kind, rounded, sixteen_birds, with_rare_kinds }
 
 const any_chance = Range { low: 0.0, high: 1.0 }
-
-fn rounded(range: Range?, places: Int) -> Text {
-  ends = range else return "no range"
-  "{ends.low.to_fixed(places)} to {ends.high.to_fixed(places)}"
-}
-
-fn sixteen_birds() -> Survey<Text> {
-  var birds = Survey<Text>.new()
-  birds.observe("wren", 8)
-  for bird in ["robin", "jay"] { birds.observe(bird, 2) }
-  for bird in ["owl", "kite", "rook", "swift"] { birds.observe(bird) }
-  birds
-}
 
 // They all have the same nine kinds, and twenty have one of their own too.
 fn hundred_sessions() -> Survey<Int> {
