@@ -1,5 +1,5 @@
 // Compares a survey with a plain list of all its samples, which is recounted after each step.
-import unseen { Level, Problem, Row, Sort, StopRule, Survey }
+import unseen { CountAboveSessions, Level, Row, Sort, StopRule, Survey }
 
 // With only five, samples often have a kind in common.
 type Moth = hawk | tiger | ermine | carpet | pug
@@ -7,7 +7,7 @@ type Times = Int where 0 <= it <= 4
 
 type SingleStep = observe(Moth, Times) | merge(List<Moth>)
 type SessionStep = session(List<Moth>) | merge(List<List<Moth>>) | summary(List<List<Moth>>)
-type Step = singly(SingleStep) | by_session(SessionStep)
+type Step = singly(SingleStep) | by_session(SessionStep) | combine(Moth, Moth)
 
 fn SingleStep.apply(self, edit survey: Survey<Moth>) {
   match self {
@@ -31,14 +31,14 @@ fn SessionStep.apply(self, edit survey: Survey<Moth>) {
   match self {
     :session(moths) => survey.observe_session(moths)
     :merge(sessions) => survey.merge(survey_of(sessions))
-    :summary(sessions) => survey.observe_summary(sessions.size, summary_of(sessions))
+    :summary(sessions) => survey.observe_summary(sessions.size, summary_of(@samples()))
   }
 }
 
 fn SessionStep.samples(self) -> List<List<Moth>> {
   match self {
-    :session(moths) => [moths]
-    :merge(sessions) | :summary(sessions) => sessions
+    :session(moths) => without_repeats([moths])
+    :merge(sessions) | :summary(sessions) => without_repeats(sessions)
   }
 }
 
@@ -46,6 +46,7 @@ fn Step.apply(self, edit survey: Survey<Moth>) {
   match self {
     :singly(step) => step.apply(edit survey)
     :by_session(step) => step.apply(edit survey)
+    :combine(drop, keep) => survey.combine(drop, keep)
   }
 }
 
@@ -55,7 +56,19 @@ fn survey_of(sessions: [List<Moth>]) -> Survey<Moth> {
   survey
 }
 
-fn recount(samples: [List<Moth>], moth: Moth) -> Int { samples.count(sample => sample.has(moth)) }
+// A kind counts once in a session, however often it's listed.
+fn without_repeats(sessions: [List<Moth>]) -> List<List<Moth>> {
+  sessions.map(session => order_of_discovery([session]))
+}
+
+// Counts add up, so a session that had both kinds now has the kept one twice.
+fn renamed(samples: [List<Moth>], drop: Moth, keep: Moth) -> List<List<Moth>> {
+  samples.map(sample => sample.map(moth => if moth == drop { keep } else { moth }))
+}
+
+fn recount(samples: [List<Moth>], moth: Moth) -> Int {
+  samples.sum(sample => sample.count(other => other == moth))
+}
 
 fn order_of_discovery(samples: [List<Moth>]) -> List<Moth> {
   var found = List<Moth>()
@@ -110,12 +123,44 @@ test "a survey of sessions agrees with a recount of its samples" (steps: List<Se
   }
 }
 
+// Combines two kinds in the survey and in its samples, and returns those.
+fn combine_both(
+  edit survey: Survey<Moth>,
+  samples: [List<Moth>],
+  drop: Moth,
+  keep: Moth,
+) -> List<List<Moth>> {
+  var after = renamed(samples, drop, keep)
+  if recount(after, keep) > samples.size {
+    expect survey.combine(drop, keep) fails CountAboveSessions {}
+    after = copy samples
+  } else {
+    survey.combine(drop, keep)
+  }
+
+  expect_agreement(survey, after)
+  after
+}
+
+test "combining kinds agrees with renaming one in the samples" (
+  sessions: List<List<Moth>>,
+  pairs: List<(Moth, Moth)>,
+) {
+  var survey = survey_of(sessions), samples = without_repeats(sessions)
+  for (drop, keep) in pairs { samples = combine_both(edit survey, samples, drop, keep) }
+}
+
 test "a survey takes just the samples that are of its first sample's sort" (steps: List<Step>) {
   var survey = Survey<Moth>.new(), samples = List<List<Moth>>(), sorts = List<Sort>()
   for step in steps {
     (sort, added) = match step {
       :singly(single) => (Sort.single_observations, single.samples())
       :by_session(session) => (Sort.sessions, session.samples())
+      :combine(drop, keep) => {
+        samples = combine_both(edit survey, samples, drop, keep)
+        expect survey.sort == sorts.first()
+        continue
+      }
     }
 
     all_sorts = sorts + List.filled(added.size, sort)
@@ -135,7 +180,7 @@ test "a survey takes just the samples that are of its first sample's sort" (step
 test "merging a survey with itself doubles every count" (sessions: List<List<Moth>>) {
   var survey = survey_of(sessions)
   survey.merge(survey)
-  expect_agreement(survey, sessions + sessions)
+  expect_agreement(survey, without_repeats(sessions + sessions))
 }
 
 test "a merge has the estimates of one survey of all the samples" (
@@ -151,8 +196,9 @@ test "a merge has the estimates of one survey of all the samples" (
   expect merged.expected_gain(10) == whole.expected_gain(10)
 }
 
-fn outcome(edit survey: Survey<Moth>, step: Step) -> Problem? {
-  step.apply(edit survey) catch problem { return problem }
+// Returns why the step was refused, if it was.
+fn outcome(edit survey: Survey<Moth>, step: Step) -> Text? {
+  step.apply(edit survey) catch problem { return "{problem}" }
   none
 }
 
