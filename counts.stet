@@ -30,6 +30,12 @@ pub spec fn present_in<Kind: Key + Copy>(entries: [MapEntry<Kind, Int>]) -> [Kin
   entries.filter(entry => entry.value > 0).map(entry => entry.key)
 }
 
+// `keep` takes the earlier of the two kinds' places, and the other kinds keep their order.
+pub spec fn order_combined<Kind: Key + Copy>(kinds: [Kind], drop: Kind, keep: Kind) -> [Kind] {
+  first = kinds.find_where(kind => kind == drop or kind == keep) else return kinds
+  kinds[..first] + [keep] + kinds[first..].filter(kind => kind != drop and kind != keep)
+}
+
 pub fn Counts.new() -> Counts<Kind> {
   claim result.by_kind.is_empty() and result.total == 0
 
@@ -116,10 +122,50 @@ pub fn Counts.merge(edit self, other: Counts<Kind>) {
 // A Map can't replace a key in its place, so this counts everything again under the new name. The
 // kept kind then lands wherever the first of the two was.
 pub fn Counts.combine(edit self, drop: Kind, keep: Kind) {
+  require drop != keep
+
+  claim @of(drop) == 0 and @of(keep) == (old self).of(keep) + (old self).of(drop)
+  claim every other: Kind {
+    other == drop or other == keep or @of(other) == (old self).of(other)
+  }
+
+  claim @total == old @total
+  claim @by_kind.keys() == order_combined((old @by_kind).keys(), drop, keep)
+
   var combined = Counts<Kind>.new()
+  spec var done = List<Kind>()
   for kind, count in @by_kind {
+    invariant combined.total + _rest.entry_list().sum(entry => entry.value) == @total
+    invariant combined.of(drop) == 0
+    invariant combined.of(keep)
+      == (if _rest.has(keep) { 0 } else { @of(keep) })
+        + (if _rest.has(drop) { 0 } else { @of(drop) })
+    invariant every other: Kind {
+      other == drop
+        or other == keep
+        or combined.of(other) == if _rest.has(other) { 0 } else { @of(other) }
+    }
+
+    invariant done + _rest.entry_list().map(entry => entry.key) == @by_kind.keys()
+    invariant combined.by_kind.keys() == order_combined(done, drop, keep)
+
+    proof order_combined_grows(done, kind, drop, keep)
+    spec done = done + [kind]
     combined.add(if kind == drop { keep } else { kind }, count)
   }
 
   self = combined
+}
+
+proof fn order_combined_grows<Kind: Key + Copy>(kinds: [Kind], next: Kind, drop: Kind, keep: Kind) {
+  spec before = order_combined(kinds, drop, keep)
+  spec added = if next != drop and next != keep {
+    [next]
+  } else if before.has(keep) {
+    []
+  } else {
+    [keep]
+  }
+
+  claim order_combined(kinds + [next], drop, keep) == before + added
 }

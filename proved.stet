@@ -192,6 +192,7 @@ fn use_all<Kind: Key + Copy + Owned>(kind: Kind, session: [Kind], rule: StopRule
   survey.observe_session(session)
   survey.observe_summary(survey.samples, survey.counts())
   survey.merge(survey)
+  survey.combine(kind, kind)
   _ = (survey.count(kind), survey.counts().size, survey.tally())
   _ = (survey.chance_per_observation(), survey.richness(), survey.expected_gain(1))
   _ = lower_level_stops_too(survey, rule, :percent_80, :percent_99)

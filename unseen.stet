@@ -4,7 +4,7 @@ pub module
 
 must not panic
 
-import ./counts { Counts, order_after, present_in }
+import ./counts { Counts, order_after, order_combined, present_in }
 import ./estimates
 import ./ranges
 
@@ -213,6 +213,23 @@ CountAboveSessions is Shown {
 // Makes two kinds one. `keep` gets the sum of their counts and the earlier of their places, and
 // `drop` is forgotten. A session that had both is counted twice.
 pub fn Survey.combine(edit self, drop: Kind, keep: Kind) fails CountAboveSessions {
+  spec sum = (old self).count(drop) + (old self).count(keep)
+  spec is_needed = drop != keep and (old self).count(drop) > 0
+
+  claim fails == (old @sort == :sessions and drop != keep and sum > old @samples)
+  claim if fails or not is_needed { identical(self, old self) }
+  claim if succeeds and drop != keep { @count(keep) == sum and @count(drop) == 0 }
+  claim if succeeds and is_needed {
+    @counts().keys() == order_combined((old self).counts().keys(), drop, keep)
+  }
+
+  // No observation is lost or invented, and no other kind is touched.
+  claim @samples == old @samples and @sort == old @sort
+  claim @observations() == (old self).observations()
+  claim every other: Kind {
+    other == drop or other == keep or @count(other) == (old self).count(other)
+  }
+
   if drop == keep or @count(drop) == 0 { return }
 
   // No summary can have such a count, so the survey couldn't be rebuilt.

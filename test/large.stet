@@ -49,11 +49,26 @@ fn check_tally(survey: Survey<Text>, rarest: Int) {
   }
 }
 
+// Drops the first kind and keeps the last, which has to move up past all the others.
+fn check_combining(edit survey: Survey<Text>) {
+  first = "kind 0"
+  last = "kind {kinds - 1}"
+  sum = survey.count(first) + survey.count(last)
+  between = survey.counts().entry_list()[1..kinds - 1]
+  survey.combine(drop: first, keep: last)
+
+  after = survey.counts().entry_list()
+  if after[0].key != last or after[0].value != sum or after[1..] != between {
+    panic("wrong counts after combining, with the tally {survey.tally()}")
+  }
+}
+
 fn check_single_observations() {
   var survey = uneven_survey(by_session: false), each_once = Survey<Text>.new()
   for kind in 0..kinds { each_once.observe("kind {kind}") }
   survey.merge(each_once)
   check_tally(survey, 2)
+  check_combining(edit survey)
 }
 
 fn check_sessions() {
@@ -66,6 +81,7 @@ fn check_sessions() {
   check_tally(survey, 2)
   survey.observe_summary(1 << 62, each_once.counts())
   check_tally(survey, 3)
+  check_combining(edit survey)
 }
 
 fn main() {
