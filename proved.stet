@@ -5,7 +5,8 @@ import ./unseen { Advice, Level, Problem, StopRule, Survey }
 
 // A rebuilt survey can stand in for its original, since the two start alike (`rebuild`), surveys
 // that are alike give the same answers (`answers_agree`, `ranges_agree`), and each call treats them
-// the same and leaves them alike (`outcomes_agree`). A new call or answer needs adding to those.
+// the same and leaves them alike (`outcomes_agree`, `combining_agrees`). A new call or answer needs
+// adding to those.
 spec fn are_alike<Kind: Key + Copy + Owned>(a: Survey<Kind>, b: Survey<Kind>) -> Bool {
   a.sort == b.sort
     and a.samples == b.samples
@@ -161,6 +162,22 @@ fn outcomes_agree<Kind: Key + Copy + Owned>(
   outcome(edit a, call, into_a) == outcome(edit b, call, into_b)
 }
 
+fn is_refused<Kind: Key + Copy + Owned>(edit survey: Survey<Kind>, drop: Kind, keep: Kind) -> Bool {
+  survey.combine(drop, keep) catch _ { return true }
+  false
+}
+
+fn combining_agrees<Kind: Key + Copy + Owned>(
+  edit a: Survey<Kind>,
+  edit b: Survey<Kind>,
+  drop: Kind,
+  keep: Kind,
+) -> Bool {
+  claim if are_alike(old a, old b) { result and are_alike(a, b) }
+
+  is_refused(edit a, drop, keep) == is_refused(edit b, drop, keep)
+}
+
 // Asking to be surer never makes anyone stop sooner.
 fn lower_level_stops_too<Kind: Key + Copy + Owned>(
   survey: Survey<Kind>,
@@ -192,7 +209,6 @@ fn use_all<Kind: Key + Copy + Owned>(kind: Kind, session: [Kind], rule: StopRule
   survey.observe_session(session)
   survey.observe_summary(survey.samples, survey.counts())
   survey.merge(survey)
-  survey.combine(kind, kind)
   _ = (survey.count(kind), survey.counts().size, survey.tally())
   _ = (survey.chance_per_observation(), survey.richness(), survey.expected_gain(1))
   _ = lower_level_stops_too(survey, rule, :percent_80, :percent_99)
@@ -201,6 +217,7 @@ fn use_all<Kind: Key + Copy + Owned>(kind: Kind, session: [Kind], rule: StopRule
   _ = answers_agree(rebuilt, survey, 1, 1, rule)
   _ = ranges_agree(rebuilt, survey, 1, rule, :percent_95)
   _ = outcomes_agree(edit rebuilt, edit survey, :merge, Survey<Kind>.new(), Survey<Kind>.new())
+  _ = combining_agrees(edit rebuilt, edit survey, kind, kind)
   survey.advice(rule)
 }
 

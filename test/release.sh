@@ -24,6 +24,9 @@ fn main() {
   crash_hashes.merge(crash_hashes)
   Console.print("{crash_hashes.count(1)} {crash_hashes.tally().size}")
 
+  crash_hashes.combine(drop: 1, keep: 3)
+  Console.print("{crash_hashes.counts().keys()}")
+
   var singly = Survey<u64>.new()
   singly.observe(1)
   Console.print("{singly.chance_per_observation()} {singly.expected_gain(1) is none}")
@@ -40,6 +43,7 @@ END
 stet release
 test "$(out/main)" = "2
 4 1
+[3, 2]
 1 true
 keep_going
 true
