@@ -157,6 +157,7 @@ pub fn Counts.combine(edit self, drop: Kind, keep: Kind) {
   self = combined
 }
 
+// One more kind goes at the end, unless it's one of the two and `keep` already has its place.
 proof fn order_combined_grows<Kind: Key + Copy>(kinds: [Kind], next: Kind, drop: Kind, keep: Kind) {
   spec before = order_combined(kinds, drop, keep)
   spec added = if next != drop and next != keep {
