@@ -39,6 +39,7 @@ A kind is any type that can be a Map's key and owns its data, such as a Text, an
 | `observe_session(kinds)` | Records one session as one sample. A kind counts once in it, however often it's listed. Record empty sessions too. |
 | `observe_summary(sessions, counts)` | Records many sessions at once, just as merging them would. `counts` is a Map of how many of them each kind was seen in. A kind with a count of 0 isn't seen. |
 | `merge(other)` | Adds the samples of another survey. |
+| `combine(drop, keep)` | Makes two kinds one, under the name `keep`. See [Combining two kinds](#combining-two-kinds). |
 | `sort` | `:single_observations` or `:sessions`, or none before the first sample. |
 | `samples`, `observations()`, `kinds()` | The totals so far. |
 | `count(kind)`, `counts()` | The count for one kind, or for all of them in the order of discovery. |
@@ -94,6 +95,34 @@ Neither form of advice is final, since a new kind can turn a `:stop` back. The r
 - The richness range surrounds a lower estimate, so with many very rare kinds the truth lies above it.
 - All ranges are too narrow if kinds tend to turn up together in sessions.
 
+## Combining two kinds
+Two names for one species look like two rare kinds, which inflates the estimates. Give `combine` the kind to drop and the kind to keep:
+
+```stet
+import field/unseen { Survey }
+
+fn main() {
+  var birds = Survey<Text>.new()
+  birds.observe("wren", 8)
+  for bird in ["robin", "jay", "robin", "peewit", "jay", "kite", "rook", "lapwing"] {
+    birds.observe(bird)
+  }
+
+  Console.print("{birds.kinds()} seen, of an estimated {birds.richness()}")  // 7 and 10.75
+  birds.combine(drop: "peewit", keep: "lapwing")
+  Console.print("{birds.kinds()} seen, of an estimated {birds.richness()}")  // 6 and 6.625
+  Console.print(birds.counts().keys().join(", "))  // wren, robin, jay, lapwing, kite, rook
+}
+```
+
+- The kept kind gets the sum of the two counts, and the earlier of their places in the order of discovery. If it hadn't been seen, that just renames the dropped kind.
+- Nothing changes if the dropped kind hasn't been seen, or if the two are the same.
+- The samples, the observations and the sort stay as they were.
+- The dropped name is forgotten. If it arrives again, by any call, it's a new kind.
+- It takes time in proportion to the number of kinds, and holds a second copy of the counts while it runs.
+
+A survey doesn't know which sessions two kinds shared, so **a session that had both is counted twice.** That makes the kind look better known than it is, which can advise stopping too soon. If the sum would be above the number of sessions, the call fails with `CountAboveSessions` and changes nothing, since such a survey couldn't be rebuilt. It never fails for single observations. If you know how many sessions had either kind, put that count in a summary for a new survey instead.
+
 ## Carrying on later
 Store a survey's `sort`, its `counts()` in their order, and its `samples`. This rebuilds it from those:
 
@@ -142,10 +171,11 @@ For the ranges, S kinds have been seen, and A is (n − 1)/n. At the four levels
 ## What's proved
 These are proved for surveys of Text, Int, u64, u8, one record and one variant. The code is the same for other kinds, and your own release proves the claims that it needs again for your type.
 - An observation, a session, a summary or a merge adds exactly what it was given to each kind's count and to the totals. It's refused exactly for the reasons above, with the first that applies, and then changes nothing.
+- Combining two different kinds gives the kept one the sum of their counts, and the dropped one 0. It changes no other count, and not the samples, the observations or the sort. It's refused exactly when the survey is of sessions and that sum is above their number. A refusal changes nothing, and nor does dropping a kind that hasn't been seen or giving the same kind twice.
 - No survey holds both sorts. It has a sort exactly when it has a sample, each call that adds samples leaves it with their sort, and no call changes a sort that's settled.
 - Rebuilding a survey as above is never refused, and the result gives every answer that the original does, then and after any further calls. That includes ranges, cautious advice, refusals, and being merged into another survey. Storing the numbers is up to you.
-- Kinds are listed in the order of discovery. Those already seen keep their places, and new ones follow, in the order that the session, the summary or the other survey first had them.
-- The tally always says what a recount would, and adds up to exactly the kinds and observations recorded, including after merges. Its rows are rarest first, with no count repeated.
+- Kinds are listed in the order of discovery. When samples are added, those already seen keep their places, and new ones follow, in the order that the session, the summary or the other survey first had them. Combining puts the kept kind in the earlier of the two places, and the others keep their order.
+- The tally always says what a recount would, and adds up to exactly the kinds and observations recorded, including after merging or combining. Its rows are rarest first, with no count repeated.
 - `unseen()` follows the formula above, to within 1 part in 10^14 for rounding. It's above 0 exactly when there are at least two samples, a kind seen once, and another seen once or twice.
 - Richness is the kinds seen plus `unseen()`. It's finite, and never below the number of kinds seen.
 - There's a gain exactly when there are at least two samples. It's from 0 to `unseen()`, never NaN, and 0 for no more samples. The proof can't see into the logarithm and the exponential, so the bounds hold because the code limits the share of `unseen()` to between 0 and 1 on every call.
@@ -163,6 +193,7 @@ These are proved for surveys of Text, Int, u64, u8, one record and one variant. 
 - That the estimates come near the truth for simulated populations, that their ranges mostly hold it, and that a cautious stop seldom comes too soon.
 - That ranges and cautious advice are quick enough to ask for after every sample. test/large.stet does, with a million kinds.
 - That a summary's time doesn't depend on its sessions. A test records 2^63 − 1 of them.
+- That combining is quick, and its time doesn't depend on the samples. test/large.stet combines two of a million kinds, in a survey of over 2^62 sessions.
 - That a program which adds the package can be released. test/release.sh tries one, whose kinds are u64.
 
 **Checked at run time,** with a panic: that a threshold is from 0 to 1, that `min_samples` is from 0 to 2^56, and that `more_samples` isn't negative. Test a threshold from outside with `Threshold.of(x)`. A survey holds at most 2^32 − 1 kinds, as a Map does. A kind of a recursive type, such as a tree, can run out of stack if it's nested very deeply, so a program that says `must not panic` can't use such a type.
