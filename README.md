@@ -169,25 +169,28 @@ For the ranges, S kinds have been seen, and A is (n − 1)/n. At the four levels
 | Gain | The gain with L for f1 and f0 / C for f0, to the gain with H and f0 × C. |
 
 ## What's proved
-These are proved for surveys of Text, Int, u64, u8, one record and one variant. The code is the same for other kinds, and your own release proves the claims that it needs again for your type.
-- An observation, a session, a summary or a merge adds exactly what it was given to each kind's count and to the totals. It's refused exactly for the reasons above, with the first that applies, and then changes nothing.
-- Combining two different kinds gives the kept one the sum of their counts, and the dropped one 0. It changes no other count, and not the samples, the observations or the sort. It's refused exactly when the survey is of sessions and that sum is above their number. A refusal changes nothing, and nor does dropping a kind that hasn't been seen or giving the same kind twice.
-- No survey holds both sorts. It has a sort exactly when it has a sample, each call that adds samples leaves it with their sort, and no call changes a sort that's settled.
+These are proved for surveys of Text, Int, u64, u8, one record and one variant. Other types of kind use the same code, but your own release doesn't prove this list again for your type. It proves only what it needs to rule out panics.
+- An observation, a session, a summary or a merge adds exactly what it was given to each kind's count and to the totals, with a kind counted once in a session. It's refused exactly when a `Problem` above applies, and then gives the first of them and changes nothing.
+- Combining two different kinds gives the kept one the sum of their counts, and the dropped one 0. It changes no other count, and not the samples, the observations or the sort.
+- Combining two different kinds is refused exactly when the survey is of sessions and their counts add up to more than the number of sessions. A refusal changes nothing, and nor does dropping a kind that hasn't been seen or giving the same kind twice.
+- No survey holds both sorts. It has no sort until its first sample, and then keeps that sample's sort.
 - Rebuilding a survey as above is never refused, and the result gives every answer that the original does, then and after any further calls. That includes ranges, cautious advice, refusals, and being merged into another survey. Storing the numbers is up to you.
 - Kinds are listed in the order of discovery. When samples are added, those already seen keep their places, and new ones follow, in the order that the session, the summary or the other survey first had them. Combining puts the kept kind in the earlier of the two places, and the others keep their order.
 - The tally always says what a recount would, and adds up to exactly the kinds and observations recorded, including after merging or combining. Its rows are rarest first, with no count repeated.
 - `unseen()` follows the formula above, to within 1 part in 10^14 for rounding. It's above 0 exactly when there are at least two samples, a kind seen once, and another seen once or twice.
 - Richness is the kinds seen plus `unseen()`. It's finite, and never below the number of kinds seen.
-- There's a gain exactly when there are at least two samples. It's from 0 to `unseen()`, never NaN, and 0 for no more samples. The proof can't see into the logarithm and the exponential, so the bounds hold because the code limits the share of `unseen()` to between 0 and 1 on every call.
+- There's a gain exactly when there are at least two samples. It's from 0 to `unseen()`, never NaN, and 0 for no more samples.
 - Both chances follow the formula above, and are from 0 to 1.
 - `advice` says to stop exactly when the minimum sample has been reached and the chance is below the threshold. It never does before the first sample.
-- Every range holds its own estimate, rounding included. It never goes below the kinds seen for richness, outside 0 to 1 for a chance, or below 0 for the rest. Apart from the chances, that rests on limits that the code applies on every call: C is at least 1, and neither end of the gain can pass its estimate.
+- Every range holds its own estimate, rounding included. It never goes below the kinds seen for richness, outside 0 to 1 for a chance, or below 0 for the rest.
 - The unseen kinds, the richness and the gain have a range exactly when `unseen()` is above 0. The gain's is 0 to 0 for no more samples.
 - Cautious advice says too early or keep going exactly when `advice` does. It says stop exactly when `advice` does and the chance's high end is below the threshold, and then it says stop at every lower level too.
-- No call panics, if it passes the run-time checks below and memory lasts. The package has no unproved guards, so no count or total can overflow.
+- No call panics, if it passes the run-time checks below and memory lasts. No count or total can overflow.
+
+The proof can't see into logarithms and exponentials. So the bounds on the gain, and on the ranges for the unseen kinds, the richness and the gain, hold because the code limits those answers on every call: one that strayed would be moved back to its bound.
 
 **Only tested:**
-- That the gain follows the formula above and grows with effort, and that limiting its share never changes it. The proof alone would allow a gain that's always 0, so tests compare it with the formula on drawn surveys of up to 2^62 samples.
+- That the gain follows the formula above and grows with effort, and that those limits never change it. The proof alone would allow a gain that's always 0, so tests compare it with the formula on drawn surveys of up to 2^62 samples.
 - That the ranges follow the formulas above, that a tiny end keeps its precision, and that those limits never change an end. The proof alone would allow ranges that are far too narrow or too wide, and so a cautious stop that comes too soon.
 - That the high ends of the unseen kinds, the richness and the gain are finite. Tests try the formulas for up to 2^32 − 1 kinds, 2^63 − 1 samples and as many more.
 - That the estimates come near the truth for simulated populations, that their ranges mostly hold it, and that a cautious stop seldom comes too soon.
