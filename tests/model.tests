@@ -1,5 +1,6 @@
 // Compares a survey with a plain list of all its samples, which is recounted after each step.
 import unseen { CountAboveSessions, Level, Row, Sort, StopRule, Survey }
+import ./surveys { rebuild }
 
 // With only five, samples often have a kind in common.
 type Moth = hawk | tiger | ermine | carpet | pug
@@ -200,18 +201,6 @@ test "a merge has the estimates of one survey of all the samples" (
 fn outcome(edit survey: Survey<Moth>, step: Step) -> Text? {
   step.apply(edit survey) catch problem { return "{problem}" }
   none
-}
-
-// This is the function in README.md.
-fn rebuild(sort: Sort?, counts: Map<Moth, Int>, samples: Int) -> Survey<Moth> {
-  var survey = Survey<Moth>.new()
-  if sort == :sessions {
-    survey.observe_summary(samples, counts)
-  } else {
-    for kind, count in counts { survey.observe(kind, count) }
-  }
-
-  survey
 }
 
 fn expect_same_answers(a: Survey<Moth>, b: Survey<Moth>) {
