@@ -12,7 +12,7 @@
 4. The estimated richness is never below the number of kinds I've already seen.
 5. I'm told to stop only when I have my minimum sample and the chance of novelty is below my threshold, and then the plain advice does tell me.
 6. Estimates make sense: a chance is from 0 to 1, and the gain from more effort is never negative or more than the kinds thought to remain.
-7. A survey that I rebuild from its sort, its counts and its number of samples gives every answer that the original does, ranges and cautious advice included, then and after any further calls.
+7. A rebuild from a survey's own sort, counts, samples and observations is never refused, and gives every answer that the original does, ranges and cautious advice included, then and after any further calls. An accepted rebuild has exactly the counts and totals that I gave.
 8. No survey ever holds both single observations and sessions.
 9. Every range holds its own estimate, rounding included. It never goes below the kinds I've seen for richness, outside 0 to 1 for a chance, or below 0 for the rest.
 10. Cautious advice never says stop unless the plain advice does, and the cautious advice at every lower level does too.
@@ -35,7 +35,8 @@
 - Combining gives the kept kind the sum of the two counts, and the earlier of their places. If the kept kind hasn't been seen, that's a rename. If the dropped kind hasn't been seen, or the two are the same, nothing changes and it isn't refused.
 - Combining isn't sampling, so it leaves the samples, the observations and the sort alone. Its time depends on the kinds, and not on the samples.
 - A dropped name isn't remembered. If it arrives again, by any call, it's a new kind.
-- A combine that's refused fails with a type of its own, so a user's `match` on `Problem` needs no edit.
+- Recording a survey's own counts in a new one, by `observe` for single observations or a summary for sessions, rebuilds it too, but doesn't check them against its totals.
+- A combine or a rebuild that's refused fails with a type of its own, so a user's `match` on `Problem` needs no edit.
 - Observing a kind 0 times, or giving it a count of 0 in a summary, is allowed, and doesn't make it seen. `kinds_seen(0)` is 0, and not an estimate of the unseen kinds.
 - Neither advice is final. A new kind after `:stop` can turn it back.
 - A threshold of 0 never advises stopping.

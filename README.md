@@ -40,6 +40,7 @@ A kind is any type that can be a Map's key and owns its data, such as a Text, an
 | `observe_summary(sessions, counts)` | Records many sessions at once, just as merging them would. `counts` is a Map of how many of them each kind was seen in. A kind with a count of 0 isn't seen. |
 | `merge(other)` | Adds the samples of another survey. |
 | `combine(drop, keep)` | Makes two kinds one, under the name `keep`. See [Combining two kinds](#combining-two-kinds). |
+| `Survey.rebuild(sort, counts, samples, observations)` | Makes a survey again from its stored numbers. See [Carrying on later](#carrying-on-later). |
 | `sort` | `:single_observations` or `:sessions`, or none before the first sample. |
 | `samples`, `observations()`, `kinds()` | The totals so far. |
 | `count(kind)`, `counts()` | The count for one kind, or for all of them in the order of discovery. |
@@ -62,7 +63,7 @@ The first four can fail with a `Problem`, and then change nothing. If a call has
 | `:mixed_sorts` | The call would add samples of the other sort. One that adds no samples is never a mix. |
 | `:too_many` | The samples or the observations wouldn't fit in an Int. |
 
-Recording a kind, every estimate, every range and both forms of advice take constant time on average, so you can ask after each sample. The time for a summary or a merge depends on the kinds that it brings, and not on the samples. Memory grows with the number of kinds, and not with the observations.
+Recording a kind, every estimate, every range and both forms of advice take constant time on average, so you can ask after each sample. The time for a summary, a merge or a rebuild depends on the kinds that it brings, and not on the samples. Memory grows with the number of kinds, and not with the observations.
 
 ## Ranges and cautious advice
 These take a `Level`, which is `:percent_80`, `:percent_90`, `:percent_95` or `:percent_99`.
@@ -124,23 +125,35 @@ fn main() {
 A survey doesn't know which sessions two kinds shared, so **a session that had both is counted twice.** That makes the kind look better known than it is, which can advise stopping too soon. If the sum would be above the number of sessions, the call fails with `CountAboveSessions` and changes nothing, since such a survey couldn't be rebuilt. It never fails for single observations. If you know how many sessions had either kind, put that count in a summary for a new survey instead.
 
 ## Carrying on later
-Store a survey's `sort`, its `counts()` in their order, and its `samples`. This rebuilds it from those:
+Store a survey's `sort`, its `counts()` in their order, its `samples` and its `observations()`. `Survey.rebuild` makes the survey again from those:
 
 ```stet
-import field/unseen { Sort, Survey }
+import field/unseen { Survey }
 
-fn rebuild(sort: Sort?, counts: Map<Text, Int>, samples: Int) -> Survey<Text> {
-  var survey = Survey<Text>.new()
-  if sort == :sessions {
-    survey.observe_summary(samples, counts)
-  } else {
-    for kind, count in counts { survey.observe(kind, count) }
+fn main() {
+  var birds = Survey<Text>.new()
+  birds.observe("wren", 8)
+  for bird in ["robin", "jay"] { birds.observe(bird) }
+
+  again = Survey<Text>.rebuild(birds.sort, birds.counts(), birds.samples, birds.observations())
+  Console.print("{again.chance_of_new()}")  // 0.2, as it was.
+
+  cut_short = Map<Text, Int>.of_pairs([("wren", 8)])
+  _ = Survey<Text>.rebuild(birds.sort, cut_short, birds.samples, birds.observations()) catch e {
+    Console.print("{e}")  // no survey has this sort, these counts and these totals
   }
-
-  survey
 }
 ```
 
+A kind with a count of 0 isn't seen. The call fails with `DamagedSurvey` unless all of these hold:
+- No number is negative, and no count is above the samples.
+- The counts add up to exactly the observations.
+- For single observations, the samples equal the observations.
+- There's no sort exactly when there are no samples.
+
+**Damaged numbers that still agree go unnoticed,** such as two counts that were swapped, or a wrong number of sessions that no count is above. If you didn't store the observations, you can add up the counts, but then lost counts of sessions go unnoticed too.
+
+Two other mistakes go unnoticed:
 - Don't pass the `counts()` of a survey of sessions to `observe`. That makes each sighting a sample, and the chance comes out too low.
 - Don't count samples twice, by a merge or a summary. Neither looks for samples that the survey already has, so kinds seen once would seem to have been seen twice, which can advise stopping too soon.
 
@@ -174,7 +187,8 @@ These are proved for surveys of Text, Int, u64, u8, one record and one variant. 
 - Combining two different kinds gives the kept one the sum of their counts, and the dropped one 0. It changes no other count, and not the samples, the observations or the sort.
 - Combining two different kinds is refused exactly when the survey is of sessions and their counts add up to more than the number of sessions. A refusal changes nothing, and nor does dropping a kind that hasn't been seen or giving the same kind twice.
 - No survey holds both sorts. It has no sort until its first sample, and then keeps that sample's sort.
-- Rebuilding a survey as above is never refused, and the result gives every answer that the original does, then and after any further calls. That includes ranges, cautious advice, refusals, and being merged into another survey. Storing the numbers is up to you.
+- A rebuild is refused exactly when its numbers break one of the four rules above. One that's accepted has exactly the sort, the counts and the totals that it was given, with the kinds in their order.
+- A rebuild from a survey's own numbers is never refused, and the result gives every answer that the original does, then and after any further calls. That includes ranges, cautious advice, refusals, and being merged into another survey. Storing the numbers is up to you.
 - Kinds are listed in the order of discovery. When samples are added, those already seen keep their places, and new ones follow, in the order that the session, the summary or the other survey first had them. Combining puts the kept kind in the earlier of the two places, and the others keep their order.
 - The tally always says what a recount would, and adds up to exactly the kinds and observations recorded, including after merging or combining. Its rows are rarest first, with no count repeated.
 - `unseen()` follows the formula above, to within 1 part in 10^14 for rounding. It's above 0 exactly when there are at least two samples, a kind seen once, and another seen once or twice.

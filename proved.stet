@@ -3,10 +3,10 @@ import ./counts { order_after, present_in }
 import ./ranges
 import ./unseen { Advice, Level, Problem, StopRule, Survey }
 
-// A rebuilt survey can stand in for its original, since the two start alike (`rebuild`), surveys
-// that are alike give the same answers (`answers_agree`, `ranges_agree`), and each call treats them
-// the same and leaves them alike (`outcomes_agree`, `combining_agrees`). A new call or answer needs
-// adding to those.
+// A rebuilt survey can stand in for its original, since the two start alike (`rebuild_from_own`),
+// surveys that are alike give the same answers (`answers_agree`, `ranges_agree`), and each call
+// treats them the same and leaves them alike (`outcomes_agree`, `combining_agrees`). A new call or
+// answer needs adding to those.
 spec fn are_alike<Kind: Key + Copy + Owned>(a: Survey<Kind>, b: Survey<Kind>) -> Bool {
   a.sort == b.sort
     and a.samples == b.samples
@@ -15,8 +15,18 @@ spec fn are_alike<Kind: Key + Copy + Owned>(a: Survey<Kind>, b: Survey<Kind>) ->
     and every kind: Kind { a.count(kind) == b.count(kind) }
 }
 
-// This is README.md's way to rebuild a survey. It reads just the sort, the counts and the samples.
-fn rebuild<Kind: Key + Copy + Owned>(original: Survey<Kind>) -> Survey<Kind> {
+fn rebuild_from_own<Kind: Key + Copy + Owned>(original: Survey<Kind>) -> Survey<Kind> {
+  claim succeeds and are_alike(result, original)
+
+  saved = original.counts()
+  prove every kind, count in saved { count == original.count(kind) }
+  prove every _, count in saved { 1 <= count <= original.samples }
+  prove present_in(saved.entry_list()) == saved.keys()
+  Survey<Kind>.rebuild(original.sort, saved, original.samples, original.observations())
+}
+
+// Some programs rebuild a survey by recording its counts again, which notices no damage.
+fn rebuild_by_hand<Kind: Key + Copy + Owned>(original: Survey<Kind>) -> Survey<Kind> {
   claim succeeds and are_alike(result, original)
 
   saved = original.counts()
@@ -213,7 +223,8 @@ fn use_all<Kind: Key + Copy + Owned>(kind: Kind, session: [Kind], rule: StopRule
   _ = (survey.chance_per_observation(), survey.richness(), survey.expected_gain(1))
   _ = lower_level_stops_too(survey, rule, :percent_80, :percent_99)
 
-  var rebuilt = rebuild(survey)
+  _ = rebuild_by_hand(survey)
+  var rebuilt = rebuild_from_own(survey)
   _ = answers_agree(rebuilt, survey, 1, 1, rule)
   _ = ranges_agree(rebuilt, survey, 1, rule, :percent_95)
   _ = outcomes_agree(edit rebuilt, edit survey, :merge, Survey<Kind>.new(), Survey<Kind>.new())

@@ -50,6 +50,49 @@ pub fn Survey.new() -> Survey<Kind> {
   Survey { seen: Counts.new(), samples: 0, sort: none }
 }
 
+// Why `rebuild` was refused. No survey has those numbers, so some were lost or changed.
+pub data DamagedSurvey {}
+
+DamagedSurvey is Shown {
+  fn text(self) -> Text { "no survey has this sort, these counts and these totals" }
+}
+
+// Makes a survey again from its `sort`, its `counts()` in their order, its `samples` and its
+// `observations()`. A kind with a count of 0 isn't seen. Damaged numbers that still agree with each
+// other go unnoticed.
+pub fn Survey.rebuild(
+  sort: Sort?,
+  counts: Map<Kind, Int>,
+  samples: Int,
+  observations: Int,
+) -> Survey<Kind> fails DamagedSurvey {
+  claim succeeds
+    == (samples >= 0
+      and observations >= 0
+      and (every _, count in counts { 0 <= count <= samples })
+      and counts.values().sum() == observations
+      and (sort != :single_observations or samples == observations)
+      and (sort is none) == (samples == 0))
+
+  claim if succeeds {
+    result.sort == sort and result.samples == samples and result.observations() == observations
+  }
+
+  claim if succeeds {
+    every kind: Kind { result.count(kind) == (counts.get(kind) else 0) }
+  }
+
+  claim if succeeds { result.counts().keys() == present_in(counts.entry_list()) }
+
+  if samples < 0 or (sort is none) != (samples == 0) { fail DamagedSurvey {} }
+  if sort != :sessions and samples != observations { fail DamagedSurvey {} }
+  if counts.any((_, count) => count < 0 or count > samples) { fail DamagedSurvey {} }
+
+  seen = Counts<Kind>.from_map(counts) else fail DamagedSurvey {}
+  if seen.total != observations { fail DamagedSurvey {} }
+  Survey { seen, samples, sort }
+}
+
 // Records a kind that was observed singly. Each of the `times` is a sample of its own.
 pub fn Survey.observe(edit self, kind: Kind, times: Int = 1) fails Problem {
   claim if times < 0 {

@@ -1,6 +1,5 @@
 // Compares a survey with a plain list of all its samples, which is recounted after each step.
 import unseen { CountAboveSessions, Level, Row, Sort, StopRule, Survey }
-import ./surveys { rebuild }
 
 // With only five, samples often have a kind in common.
 type Moth = hawk | tiger | ermine | carpet | pug
@@ -203,6 +202,18 @@ fn outcome(edit survey: Survey<Moth>, step: Step) -> Text? {
   none
 }
 
+// Some programs rebuild a survey by recording its counts again.
+fn rebuild_by_hand(sort: Sort?, counts: Map<Moth, Int>, samples: Int) -> Survey<Moth> {
+  var survey = Survey<Moth>.new()
+  if sort == :sessions {
+    survey.observe_summary(samples, counts)
+  } else {
+    for kind, count in counts { survey.observe(kind, count) }
+  }
+
+  survey
+}
+
 fn expect_same_answers(a: Survey<Moth>, b: Survey<Moth>) {
   rule = StopRule { min_samples: 3, threshold: 0.3 }
   expect a.sort == b.sort and a.samples == b.samples and a.observations() == b.observations()
@@ -227,10 +238,15 @@ test "a rebuilt survey answers as the original does, then and later" (
   var original = Survey<Moth>.new()
   for step in today { _ = outcome(edit original, step) }
 
-  var rebuilt = rebuild(original.sort, original.counts(), original.samples)
+  (sort, counts, samples) = (original.sort, original.counts(), original.samples)
+  var rebuilt = Survey<Moth>.rebuild(sort, counts, samples, original.observations())
+  var by_hand = rebuild_by_hand(sort, counts, samples)
   expect_same_answers(rebuilt, original)
+  expect_same_answers(by_hand, original)
   for step in tomorrow {
-    expect outcome(edit rebuilt, step) == outcome(edit original, step)
+    refusal = outcome(edit original, step)
+    expect outcome(edit rebuilt, step) == refusal and outcome(edit by_hand, step) == refusal
     expect_same_answers(rebuilt, original)
+    expect_same_answers(by_hand, original)
   }
 }

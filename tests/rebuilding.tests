@@ -1,12 +1,13 @@
-import unseen { Sort, Survey }
-import ./surveys { rebuild }
+import unseen { DamagedSurvey, Sort, StopRule, Survey }
 
 // What a user stores.
 data Stored { sort: Sort?, counts: Map<Text, Int>, samples: Int, observations: Int }
 
 // It's none if the rebuild is refused.
 fn Stored.rebuilt(self) -> Survey<Text>? {
-  rebuild(@sort, @counts, @samples) catch _ { return none }
+  Survey<Text>.rebuild(@sort, @counts, @samples, @observations) catch DamagedSurvey(_) {
+    return none
+  }
 }
 
 fn stored(sort: Sort?, counts: [(Text, Int)], samples: Int, observations: Int) -> Stored {
@@ -15,6 +16,65 @@ fn stored(sort: Sort?, counts: [(Text, Int)], samples: Int, observations: Int) -
 
 test "single observations whose counts were cut short are refused" {
   expect stored(:single_observations, [("wren", 90)], 100, each(100, 90)).rebuilt() is none
+}
+
+fn ten_rare_kinds() -> List<(Text, Int)> { List.filled_by(10, at => ("rare {at}", 1)) }
+
+test "single observations are rebuilt from all of their counts" {
+  counts = [(Text("wren"), 90)] + ten_rare_kinds()
+  birds = Survey<Text>.rebuild(:single_observations, Map.of_pairs(counts), 100, 100)
+  expect birds.kinds() == 11 and birds.counts().map((kind, count) => (kind, count)) == counts
+  expect birds.chance_of_new() == 0.1 and birds.richness().to_fixed(2) == "55.55"
+  expect birds.advice(StopRule { min_samples: 60, threshold: 0.05 }) == :keep_going
+}
+
+test "sessions are rebuilt from all of their counts, and only as sessions" {
+  common: List<(Text, Int)> = [("x", 100), ("y", 100), ("z", 100)]
+  counts = common + ten_rare_kinds()
+  survey = Survey<Text>.rebuild(:sessions, Map.of_pairs(counts), 100, 310)
+  expect survey.chance_of_new() == 0.1 and survey.richness().to_fixed(2) == "57.55"
+  expect stored(:sessions, counts[..12], 100, 310).rebuilt() is none
+  expect stored(:single_observations, counts, 100, 310).rebuilt() is none
+}
+
+test "a survey that's rebuilt with no samples takes either sort" {
+  var singly = Survey<Text>.rebuild(none, Map(), 0, 0)
+  var by_session = copy singly
+  singly.observe("wren")
+  by_session.observe_session(["wren"])
+  expect singly.sort == :single_observations and by_session.sort == :sessions
+}
+
+test "rebuilt sessions that found nothing still settle the sort" {
+  var birds = Survey<Text>.rebuild(:sessions, Map(), 5, 0)
+  expect birds.observe("wren") fails :mixed_sorts
+}
+
+test "a kind that's rebuilt with a count of 0 isn't seen" {
+  birds = Survey<Text>.rebuild(:sessions, Map.of_pairs([("owl", 0), ("jay", 2)]), 2, 2)
+  expect birds.counts().keys() == ["jay"]
+}
+
+test "the largest survey can be rebuilt" {
+  most = Int.max_value()
+  birds = Survey<Text>.rebuild(:single_observations, Map.of_pairs([("wren", most)]), most, most)
+  expect birds.count("wren") == most and birds.samples == most and birds.observations() == most
+}
+
+test "numbers that no survey has are refused" {
+  half = 1 << 62
+  expect stored(none, [("owl", 1)], 1, 1).rebuilt() is none
+  expect stored(:sessions, [], 0, 0).rebuilt() is none
+  expect stored(:sessions, [("owl", 3)], 2, 3).rebuilt() is none
+  expect stored(:sessions, [("owl", 2), ("jay", -1)], 2, 1).rebuilt() is none
+  expect stored(:sessions, [("owl", half), ("jay", half)], half, Int.max_value()).rebuilt() is none
+  expect "{DamagedSurvey {}}" == "no survey has this sort, these counts and these totals"
+}
+
+test "adding up the counts notices lost single observations, but not lost counts of sessions" {
+  counts: List<(Text, Int)> = [("wren", 90)]
+  expect stored(:single_observations, counts, 100, 90).rebuilt() is none
+  expect stored(:sessions, counts, 100, 90).rebuilt() is not none
 }
 
 // A rebuild may be refused, but it may never make a survey that differs from what it was given.

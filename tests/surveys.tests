@@ -1,5 +1,5 @@
 // Surveys and helpers that several files of tests share.
-import unseen { Range, Sort, Survey }
+import unseen { Range, Survey }
 
 // A survey of this many sessions, in which `once` kinds were seen once and `twice` kinds twice.
 pub fn with_rare_kinds(once: Size, twice: Size, sessions: Int) -> Survey<Int> {
@@ -30,20 +30,4 @@ pub fn sixteen_birds() -> Survey<Text> {
   for bird in ["robin", "jay"] { birds.observe(bird, 2) }
   for bird in ["owl", "kite", "rook", "swift"] { birds.observe(bird) }
   birds
-}
-
-// This is the function in README.md.
-pub fn rebuild<Kind: Key + Copy + Owned>(
-  sort: Sort?,
-  counts: Map<Kind, Int>,
-  samples: Int,
-) -> Survey<Kind> {
-  var survey = Survey<Kind>.new()
-  if sort == :sessions {
-    survey.observe_summary(samples, counts)
-  } else {
-    for kind, count in counts { survey.observe(kind, count) }
-  }
-
-  survey
 }
