@@ -125,6 +125,22 @@ test "the gain's range is the gain from the low ends and from the high ends" {
   expect rounded(hundred_sessions().expected_gain_range(100, :percent_95), 3) == "11.943 to 29.832"
 }
 
+test "single observations aren't said to find more kinds than their number" {
+  var survey = Survey<Int>.new()
+  for kind in 0..10 { survey.observe(kind) }
+  efforts = [1, 10, 100]
+  expect efforts.map(more => (survey.expected_gain(more) else -1.0).to_fixed(4))
+    == ["0.9759", "8.7660", "36.9670"]
+  expect efforts.map(more => rounded(survey.expected_gain_range(more, :percent_95), 4))
+    == ["0.5203 to 1.0000", "4.3174 to 10.0000", "12.1541 to 99.4221"]
+}
+
+test "sessions of one kind each may still find more kinds than their number" {
+  survey = with_rare_kinds(10, 0, 10)
+  expect [1, 10, 100].map(more => rounded(survey.expected_gain_range(more, :percent_95), 4))
+    == ["0.5203 to 1.8158", "4.3174 to 17.0836", "12.1541 to 99.4221"]
+}
+
 test "the gain's range isn't limited to one kind for each session, as the chance's is" {
   survey = sessions_of_ten_new_kinds(2)
   expect rounded(survey.expected_gain_range(1, :percent_95), 3) == "5.577 to 14.451"
