@@ -391,6 +391,9 @@ pub fn Survey.expected_gain(self, more_samples: Int) -> F64? {
   claim if result is some(gain) { 0.0 <= gain <= @unseen() }
   claim if more_samples == 0 and result is some(gain) { gain == 0.0 }
 
+  // One observation finds one kind at most.
+  claim if @sort == :single_observations and result is some(gain) { gain <= F64(more_samples) }
+
   if @samples < 2 { return none }
   estimates.gain(@unseen(), F64(@kinds_seen(1)), @samples, more_samples)
 }
@@ -443,6 +446,9 @@ pub fn Survey.expected_gain_range(self, more_samples: Int, level: Level) -> Rang
   }
 
   claim if more_samples == 0 and result is some(range) { range.high == 0.0 }
+  claim if @sort == :single_observations and result is some(range) {
+    range.high <= F64(more_samples)
+  }
 
   ranges.gain(@kinds_seen(1), @kinds_seen(2), @kinds(), @samples, more_samples, level)
 }
