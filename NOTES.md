@@ -18,12 +18,13 @@
 10. Cautious advice never says stop unless the plain advice does, and the cautious advice at every lower level does too.
 11. Combining two kinds never loses or invents an observation.
 12. Combining changes no count but those of the two kinds that I name.
+13. More single observations are never said to find more kinds than their number, by the gain or by either end of its range.
 
 ## Other rules
 - A kind counts once in a session, however often it turns up. Sightings within a session come in clumps, and counting each would make a rare kind look well known.
 - Stopping goes by the chance that the next sample finds something new, so for sessions by the next session, and not the next observation.
 - The minimum counts samples, where a sample is one single observation or one whole session. It has no default.
-- The published formulas stay, even where the gain is 0 and the chance isn't, since users compare these figures with published ones.
+- The published formulas stay, even where the gain is 0 and the chance isn't, since users compare these figures with published ones. Rule 13 is the one exception.
 - The gain's bounds may rest on the limit in the code.
 - A kind has to be able to be a Map's key. The user converts a float, a Set or a Map first, to its `bits()` or a sorted list.
 - Neither a merge nor a summary looks for shared samples, so those are counted twice.

@@ -181,6 +181,8 @@ For the ranges, S kinds have been seen, and A is (n − 1)/n. At the four levels
 | Richness | S plus each of those ends. |
 | Gain | The gain with L for f1 and f0 / C for f0, to the gain with H and f0 × C. |
 
+One observation finds one kind at most. So in a survey of single observations, a gain or an end of its range that would be above m is m instead. A session can find many kinds, so surveys of sessions have no such limit.
+
 ## What's proved
 These are proved for surveys of Text, Int, u64, u8, one record and one variant. Other types of kind use the same code, but your own release doesn't prove this list again for your type. It proves only what it needs to rule out panics.
 - An observation, a session, a summary or a merge adds exactly what it was given to each kind's count and to the totals, with a kind counted once in a session. It's refused exactly when a `Problem` above applies, and then gives the first of them and changes nothing.
@@ -198,6 +200,7 @@ These are proved for surveys of Text, Int, u64, u8, one record and one variant. 
 - `advice` says to stop exactly when the minimum sample has been reached and the chance is below the threshold. It never does before the first sample.
 - Every range holds its own estimate, rounding included. It never goes below the kinds seen for richness, outside 0 to 1 for a chance, or below 0 for the rest.
 - The unseen kinds, the richness and the gain have a range exactly when `unseen()` is above 0. The gain's is 0 to 0 for no more samples.
+- In a survey of single observations, neither the gain from m more nor either end of its range is above `F64(m)`.
 - Cautious advice says too early or keep going exactly when `advice` does. It says stop exactly when `advice` does and the chance's high end is below the threshold, and then it says stop at every lower level too.
 - No call panics, if it passes the run-time checks below and memory lasts. No count or total can overflow.
 
@@ -206,6 +209,7 @@ The proof can't see into logarithms and exponentials. So the bounds on the gain,
 **Only tested:**
 - That the gain follows the formula above and grows with effort, and that those limits never change it. The proof alone would allow a gain that's always 0, so tests compare it with the formula on drawn surveys of up to 2^62 samples.
 - That the ranges follow the formulas above, that a tiny end keeps its precision, and that those limits never change an end. The proof alone would allow ranges that are far too narrow or too wide, and so a cautious stop that comes too soon.
+- That the gain from single observations stays below m where `F64(m)` could round up, above 2^53.
 - That the high ends of the unseen kinds, the richness and the gain are finite. Tests try the formulas for up to 2^32 − 1 kinds, 2^63 − 1 samples and as many more.
 - That the estimates come near the truth for simulated populations, that their ranges mostly hold it, and that a cautious stop seldom comes too soon.
 - That ranges and cautious advice are quick enough to ask for after every sample. test/large.stet does, with a million kinds.

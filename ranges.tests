@@ -38,3 +38,13 @@ test "ranges are finite and surround their estimates at any size" (
   [once, rare, seen] = sizes.sorted() else panic("there are three")
   expect_finite_around_estimates(once, rare - once, seen, samples, more)
 }
+
+// A survey limits the gain from single observations to their number as a float, which above 2^53
+// could be rounded up. The gain comes nearest to its effort when nearly every observation was new.
+test "the gain from 2^53 or more single observations is well below their number" {
+  twice = each(0, 1, 2, 1 << 16)
+  once = each(1 << 27, 1 << 31, most_kinds - twice)
+  more = each((1 << 53) + 3, Int.max_value())
+  found = gain(once, twice, once + twice, once + 2 * twice, more, each(Level.all))
+  expect found is some(range) and range.high < F64(more) * (1.0 - 1e-6)
+}

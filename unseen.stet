@@ -390,12 +390,16 @@ pub fn Survey.expected_gain(self, more_samples: Int) -> F64? {
   claim (result is none) == (@samples < 2)
   claim if result is some(gain) { 0.0 <= gain <= @unseen() }
   claim if more_samples == 0 and result is some(gain) { gain == 0.0 }
-
-  // One observation finds one kind at most.
   claim if @sort == :single_observations and result is some(gain) { gain <= F64(more_samples) }
 
   if @samples < 2 { return none }
-  estimates.gain(@unseen(), F64(@kinds_seen(1)), @samples, more_samples)
+  gain = estimates.gain(@unseen(), F64(@kinds_seen(1)), @samples, more_samples)
+  @possible_gain(gain, more_samples)
+}
+
+// One observation finds one kind at most, but a session can find many.
+fn Survey.possible_gain(self, gain: F64, more_samples: Int) -> F64 {
+  if @sort == :single_observations { min(gain, F64(more_samples)) } else { gain }
 }
 
 // A confidence level, which is `:percent_80`, `:percent_90`, `:percent_95` or `:percent_99`.
@@ -450,7 +454,11 @@ pub fn Survey.expected_gain_range(self, more_samples: Int, level: Level) -> Rang
     range.high <= F64(more_samples)
   }
 
-  ranges.gain(@kinds_seen(1), @kinds_seen(2), @kinds(), @samples, more_samples, level)
+  ends = try ranges.gain(@kinds_seen(1), @kinds_seen(2), @kinds(), @samples, more_samples, level)
+  Range {
+    low: @possible_gain(ends.low, more_samples),
+    high: @possible_gain(ends.high, more_samples),
+  }
 }
 
 // For a number from outside, `Threshold.of(x)` is none if it's out of range or NaN.

@@ -1,6 +1,6 @@
 // Compares the estimates and ranges for drawn surveys with the formulas in README.md. Their n, f1
 // and f2 come from what was drawn, and not from the survey.
-import unseen { Level, Range, Survey }
+import unseen { Level, Range, Sort, Survey }
 
 // How many kinds are seen once, twice and three times, and how many samples are of one common kind.
 data Makeup { f1: Few, f2: Few, f3: Few, common: Common }
@@ -26,8 +26,9 @@ fn at_least_once(chance: F64, tries: Int) -> F64 {
   if tries % 2 == 0 { both } else { both + chance * (1.0 - both) }
 }
 
-fn gain_by_formula(n: F64, f0: F64, f1: F64, m: Int) -> F64 {
-  if f0 == 0.0 { 0.0 } else { f0 * at_least_once(f1 / (n * f0 + f1), m) }
+fn gain_by_formula(sort: Sort, n: F64, f0: F64, f1: F64, m: Int) -> F64 {
+  gain = if f0 == 0.0 { 0.0 } else { f0 * at_least_once(f1 / (n * f0 + f1), m) }
+  if sort == :single_observations and gain > F64(m) { F64(m) } else { gain }
 }
 
 // An answer of 0 has to be exact.
@@ -71,6 +72,7 @@ fn expect_range(actual: Range?, expected: Range) {
 
 fn expect_range_formulas(
   survey: Survey<Int>,
+  sort: Sort,
   counts: [Int],
   samples: Int,
   efforts: [Int],
@@ -95,13 +97,13 @@ fn expect_range_formulas(
   expect_range(survey.unseen_range(level), Range { low: f0 / c, high: f0 * c })
   expect_range(survey.richness_range(level), Range { low: s + f0 / c, high: s + f0 * c })
   for m in efforts {
-    low = gain_by_formula(n, f0 / c, once.low, m)
-    high = gain_by_formula(n, f0 * c, once.high, m)
+    low = gain_by_formula(sort, n, f0 / c, once.low, m)
+    high = gain_by_formula(sort, n, f0 * c, once.high, m)
     expect_range(survey.expected_gain_range(m, level), Range { low, high })
   }
 }
 
-fn expect_formulas(survey: Survey<Int>, counts: [Int], samples: Int, effort: Effort) {
+fn expect_formulas(survey: Survey<Int>, sort: Sort, counts: [Int], samples: Int, effort: Effort) {
   n = F64(samples)
   f1 = F64(counts.count(count => count == 1))
   f2 = F64(counts.count(count => count == 2))
@@ -113,18 +115,20 @@ fn expect_formulas(survey: Survey<Int>, counts: [Int], samples: Int, effort: Eff
   efforts = [0, 1, samples / 2, samples, effort, Int.max_value()]
   for m in efforts {
     expect (survey.expected_gain(m) is none) == (samples < 2)
-    if survey.expected_gain(m) is some(gain) { expect_close(gain, gain_by_formula(n, f0, f1, m)) }
+    if survey.expected_gain(m) is some(gain) {
+      expect_close(gain, gain_by_formula(sort, n, f0, f1, m))
+    }
   }
 
   for level in Level.all {
-    expect_range_formulas(survey, counts, samples, efforts, level)
+    expect_range_formulas(survey, sort, counts, samples, efforts, level)
   }
 }
 
 fn expect_formulas_singly(counts: [Int], effort: Effort) {
   var survey = Survey<Int>.new()
   for kind, count in counts { survey.observe(kind, count) }
-  expect_formulas(survey, counts, counts.sum(), effort)
+  expect_formulas(survey, :single_observations, counts, counts.sum(), effort)
 }
 
 test "single observations follow the formulas" (makeup: Makeup, effort: Effort) {
@@ -137,9 +141,14 @@ test "the smallest surveys follow the formulas" {
   expect_formulas_singly([each(0..4), each(0..4), each(0..4)], 2)
 }
 
-fn expect_formulas_for_samples(survey: Survey<Int>, samples: [List<Kind>], effort: Effort) {
+fn expect_formulas_for_samples(
+  survey: Survey<Int>,
+  sort: Sort,
+  samples: [List<Kind>],
+  effort: Effort,
+) {
   counts = List.filled_by(20, kind => samples.count(sample => sample.has(kind)))
-  expect_formulas(survey, counts, samples.size, effort)
+  expect_formulas(survey, sort, counts, samples.size, effort)
 }
 
 test "sessions follow the formulas, before and after a merge" (
@@ -149,11 +158,11 @@ test "sessions follow the formulas, before and after a merge" (
 ) {
   var survey = Survey<Int>.new(), other = Survey<Int>.new()
   for session in first { survey.observe_session(session) }
-  expect_formulas_for_samples(survey, first, effort)
+  expect_formulas_for_samples(survey, :sessions, first, effort)
 
   for session in second { other.observe_session(session) }
   survey.merge(other)
-  expect_formulas_for_samples(survey, first + second, effort)
+  expect_formulas_for_samples(survey, :sessions, first + second, effort)
 }
 
 test "merged single observations follow the formulas" (
@@ -165,5 +174,10 @@ test "merged single observations follow the formulas" (
   for kind in first { survey.observe(kind) }
   for kind in second { other.observe(kind) }
   survey.merge(other)
-  expect_formulas_for_samples(survey, (first + second).map(kind => [kind]), effort)
+  expect_formulas_for_samples(
+    survey,
+    :single_observations,
+    (first + second).map(kind => [kind]),
+    effort,
+  )
 }
