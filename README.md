@@ -92,9 +92,10 @@ fn main() {
 }
 ```
 
-Neither form of advice is final, since a new kind can turn a `:stop` back. The ranges have two limits:
+Neither form of advice is final, since a new kind can turn a `:stop` back. The ranges have three limits:
 - The richness range surrounds a lower estimate, so with many very rare kinds the truth lies above it.
 - All ranges are too narrow if kinds tend to turn up together in sessions.
+- The gain's range is for the average gain. What you really find will often lie outside it, especially for a small effort.
 
 ## Combining two kinds
 Two names for one species look like two rare kinds, which inflates the estimates. Give `combine` the kind to drop and the kind to keep:

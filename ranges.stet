@@ -153,7 +153,7 @@ proof fn adding_keeps_order(seen: Kinds, low: F64, middle: F64, high: F64) {
   claim F64(seen) <= F64(seen) + low <= F64(seen) + middle <= F64(seen) + high
 }
 
-// The range for how many new kinds `more` samples will find.
+// The range for how many new kinds `more` samples find on average.
 pub fn gain(
   once: Kinds,
   twice: Kinds,

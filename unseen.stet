@@ -440,7 +440,8 @@ pub fn Survey.richness_range(self, level: Level) -> Range? {
   ranges.richness(@kinds_seen(1), @kinds_seen(2), @kinds(), @samples, level)
 }
 
-// The range around `expected_gain`, or none while `unseen` is 0.
+// The range around `expected_gain`, or none while `unseen` is 0. It's for the average gain, so what
+// is really found often lies outside it, especially for a small effort.
 pub fn Survey.expected_gain_range(self, more_samples: Int, level: Level) -> Range? {
   require more_samples >= 0
 

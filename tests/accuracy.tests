@@ -140,6 +140,22 @@ test "95% ranges mostly hold the truth when kinds are equally common" {
   })
 }
 
+test "the gain's range holds the average for a small effort, and often not what's then found" {
+  chances = population(150, 0.0)
+  var rng = random.new(seeds), held_average = 0, held_found = 0
+  for before in surveys(chances, :singly, 300) {
+    var after = copy before
+    for _ in 0..10 { sample(edit after, chances, :singly, edit rng) }
+
+    range = before.expected_gain_range(10, :percent_95)
+    if holds(range, true_gain(before, chances, 10)) { held_average += 1 }
+    if holds(range, F64(after.kinds() - before.kinds())) { held_found += 1 }
+  }
+
+  // About 38 and 21 of the 40 are expected.
+  expect held_average >= 34 and held_found <= 28
+}
+
 test "the true richness is above its range when many kinds are very rare" {
   all = surveys(population(2000, 1.5), :singly, 300)
   expect all.all(survey => survey.richness_range(:percent_95) is some(ends) and ends.high < 2000.0)
