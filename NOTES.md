@@ -1,9 +1,7 @@
 # Notes
 
 ## Open questions about the spec
-- What should combining do when both kinds were seen in the same session? The ticket adds their counts, but a kind counts once in a session, and a survey doesn't know which sessions they shared.
-  - If the sum is above the number of sessions, as for "a" and "b" after one session of both, the call is refused, although the ticket names no refusal. No summary can have such a count, so the survey couldn't be rebuilt (rule 7), and capping the count would lose observations (rule 11).
-  - Otherwise the count is the sum, as the ticket says, so a session that had both counts twice. That makes the kind look better known than it is, which can advise stopping too soon.
+None.
 
 ## Rules that must always hold
 1. Every observation I feed in is counted exactly once, under its own kind or the one that I've combined it into, and a call that's refused changes nothing.
@@ -16,8 +14,8 @@
 8. No survey ever holds both single observations and sessions.
 9. Every range holds its own estimate, rounding included. It never goes below the kinds I've seen for richness, outside 0 to 1 for a chance, or below 0 for the rest.
 10. Cautious advice never says stop unless the plain advice does, and the cautious advice at every lower level does too.
-11. Combining two kinds never loses or invents an observation.
-12. Combining changes no count but those of the two kinds that I name.
+11. Combining never loses or invents an observation, for one pair or many.
+12. Combining changes no count but those of the kinds that I name, for one pair or many.
 13. More single observations are never said to find more kinds than their number, by the gain or by either end of its range.
 
 ## Other rules
@@ -34,7 +32,10 @@
 - Where a call has several problems, the first of these is given: a negative number, a count above the sessions, a mix, a total that wouldn't fit.
 - Kinds are listed in the order they were discovered, which within a session is the order they're first listed. A merge or a summary adds its new kinds after those, in its own order.
 - Combining gives the kept kind the sum of the two counts, and the earlier of their places. If the kept kind hasn't been seen, that's a rename. If the dropped kind hasn't been seen, or the two are the same, nothing changes and it isn't refused.
-- Combining isn't sampling, so it leaves the samples, the observations and the sort alone. Its time depends on the kinds, and not on the samples.
+- A survey can't know which sessions two kinds shared, so a combined count is the sum, and a session that had both counts twice. A sum above the number of sessions is refused, since that survey couldn't be rebuilt (rule 7). Both hold for one pair or many.
+- Combining many pairs in one call gives what combining them one at a time would, order of discovery included. A pair that names one kind twice is ignored, so it neither keeps nor drops that kind.
+- Many pairs are refused if a kind is kept by one and dropped by another, whether or not those kinds have been seen. That has a problem of its own, which comes before a count above the sessions. A refusal changes nothing, even for the pairs that were fine.
+- Combining isn't sampling, so it leaves the samples, the observations and the sort alone. Its time is in proportion to the kinds plus the pairs, whatever the samples.
 - A dropped name isn't remembered. If it arrives again, by any call, it's a new kind.
 - Recording a survey's own counts in a new one, by `observe` for single observations or a summary for sessions, rebuilds it too, but doesn't check them against its totals.
 - A combine or a rebuild that's refused fails with a type of its own, so a user's `match` on `Problem` needs no edit.
