@@ -170,3 +170,11 @@ proof fn order_combined_grows<Kind: Key + Copy>(kinds: [Kind], next: Kind, drop:
 
   claim order_combined(kinds + [next], drop, keep) == before + added
 }
+
+// Counts everything again, with each key of `names` under its new name. Kinds that get the same
+// name land wherever the first of them was.
+pub fn Counts.renamed(self, names: Map<Kind, Kind>) -> Counts<Kind> {
+  var renamed = Counts<Kind>.new()
+  for kind, count in @by_kind { renamed.add(names.get(kind) else kind, count) }
+  renamed
+}

@@ -243,8 +243,8 @@ pub fn Survey.merge(edit self, other: Survey<Kind>) fails Problem {
   @sort = other.sort else @sort
 }
 
-// Why `combine` was refused. The two kinds must have shared a session, in which one kind can count
-// only once, and the survey doesn't know how many they shared.
+// Why `combine` or `combine_all` was refused. The kinds must have shared a session, in which one
+// kind can count only once, and the survey doesn't know how many they shared.
 pub data CountAboveSessions {}
 
 CountAboveSessions is Shown {
@@ -278,6 +278,26 @@ pub fn Survey.combine(edit self, drop: Kind, keep: Kind) fails CountAboveSession
   // No summary can have such a count, so the survey couldn't be rebuilt.
   if @count(drop) > @samples - @count(keep) { fail CountAboveSessions {} }
   @seen.combine(drop, keep)
+}
+
+// Why `combine_all` was refused. The result would depend on the order of the pairs.
+pub data KeptAndDropped {}
+
+KeptAndDropped is Shown {
+  fn text(self) -> Text { "a kind can't be kept by one pair and dropped by another" }
+}
+
+// Does what `combine` would for each pair, in one pass over the kinds. `pairs` maps each kind to
+// drop to the kind to keep, and a pair that names one kind twice is ignored.
+pub fn Survey.combine_all(edit self, pairs: Map<Kind, Kind>)
+    fails KeptAndDropped | CountAboveSessions {
+  if pairs.any((_, keep) => pairs.get(keep) is some(next) and next != keep) {
+    fail KeptAndDropped {}
+  }
+
+  combined = @seen.renamed(pairs)
+  if combined.by_kind.any((_, count) => count > @samples) { fail CountAboveSessions {} }
+  @seen = combined
 }
 
 fn Survey.would_mix(self, sort: Sort) -> Bool { @sort is some(held) and held != sort }

@@ -1,4 +1,4 @@
-import unseen { CountAboveSessions, Row, StopRule, Survey }
+import unseen { CountAboveSessions, KeptAndDropped, Row, StopRule, Survey }
 import ./surveys { rounded, sixteen_birds }
 
 fn listed(survey: Survey<Text>) -> Text {
@@ -129,4 +129,61 @@ test "a session that had both kinds counts twice, if the sum is within the sessi
   var crashes = sessions_of([["hang", "timeout"], []])
   crashes.combine(drop: "timeout", keep: "hang")
   expect listed(crashes) == "hang 2" and crashes.samples == 2 and crashes.observations() == 2
+}
+
+test "many pairs are combined in one call" {
+  var birds = sixteen_birds()
+  birds.combine_all(Map.of_pairs([
+    ("swift", "rook"),
+    ("robin", "rook"),
+    ("jay", "magpie"),
+    ("heron", "wren"),
+    ("rook", "rook"),
+  ]))
+  expect listed(birds) == "wren 8, rook 4, magpie 2, owl 1, kite 1"
+  expect birds.samples == 16 and birds.observations() == 16
+  expect birds.chance_of_new() == 0.125 and birds.richness() == 6.875
+}
+
+test "a kind can't be both kept and dropped, whether or not it has been seen" {
+  tables: List<List<(Text, Text)>> = [
+    [("swift", "owl"), ("owl", "kite")],
+    [("swift", "owl"), ("owl", "swift")],
+    [("heron", "crane"), ("crane", "wren")],
+  ]
+
+  var birds = sixteen_birds()
+  expect birds.combine_all(Map.of_pairs(each(tables))) fails KeptAndDropped {}
+  expect birds == sixteen_birds() and listed(birds) == listed(sixteen_birds())
+  expect "{KeptAndDropped {}}" == "a kind can't be kept by one pair and dropped by another"
+}
+
+test "an empty table of pairs changes nothing" {
+  var birds = sixteen_birds()
+  birds.combine_all(Map())
+  expect birds == sixteen_birds() and listed(birds) == listed(sixteen_birds())
+}
+
+test "many pairs are refused whole for a count above the sessions" {
+  var crashes = Survey<Text>.new()
+  crashes.observe_summary(5, Map.of_pairs([("hang", 2), ("timeout", 2), ("stall", 2), ("leak", 1)]))
+  pairs = Map<Text, Text>.of_pairs([("leak", "oom"), ("timeout", "hang"), ("stall", "hang")])
+  expect crashes.combine_all(pairs) fails CountAboveSessions {}
+  expect listed(crashes) == "hang 2, timeout 2, stall 2, leak 1"
+
+  var chained = copy pairs
+  chained["oom"] = "crash"
+  expect crashes.combine_all(chained) fails KeptAndDropped {}
+
+  crashes.observe_session([])
+  crashes.combine_all(pairs)
+  expect listed(crashes) == "hang 6, oom 1"
+}
+
+test "many pairs can add up to the largest Int" {
+  var birds = Survey<Text>.new()
+  birds.observe("wren", Int.max_value() - 2)
+  for bird in ["owl", "jay"] { birds.observe(bird) }
+  birds.combine_all(Map.of_pairs([("wren", "jay"), ("owl", "jay")]))
+  expect birds.kinds() == 1 and birds.count("jay") == Int.max_value()
 }
