@@ -63,12 +63,39 @@ fn check_combining(edit survey: Survey<Text>) {
   }
 }
 
+// Folds each of many signatures into the bug whose number is its remainder by 100.
+fn check_folding(signatures: Int) {
+  var survey = Survey<Text>.new(), pairs = Map<Text, Text>()
+  for number in 0..signatures {
+    survey.observe("signature {number}")
+    pairs["signature {number}"] = "bug {number % 100}"
+  }
+
+  started = Clock.monotonic()
+  survey.combine_all(pairs)
+  took = Clock.monotonic() - started
+  if took > 10s { panic("folding {signatures} signatures took {took}") }
+
+  bugs = List.filled_by(100, number => "bug {number}")
+  if survey.counts().keys() != bugs or survey.kinds_seen(signatures / 100) != 100 {
+    panic("wrong counts after folding, with the tally {survey.tally()}")
+  }
+}
+
+fn check_rebuilding(survey: Survey<Text>) {
+  again = Survey<Text>.rebuild(survey.sort, survey.counts(), survey.samples, survey.observations())
+  if again != survey or again.counts().keys() != survey.counts().keys() {
+    panic("wrong rebuild, with the tally {again.tally()}")
+  }
+}
+
 fn check_single_observations() {
   var survey = uneven_survey(by_session: false), each_once = Survey<Text>.new()
   for kind in 0..kinds { each_once.observe("kind {kind}") }
   survey.merge(each_once)
   check_tally(survey, 2)
   check_combining(edit survey)
+  check_rebuilding(survey)
 }
 
 fn check_sessions() {
@@ -82,9 +109,12 @@ fn check_sessions() {
   survey.observe_summary(1 << 62, each_once.counts())
   check_tally(survey, 3)
   check_combining(edit survey)
+  check_rebuilding(survey)
 }
 
 fn main() {
   check_single_observations()
   check_sessions()
+  check_folding(100_000)
+  check_folding(kinds)
 }

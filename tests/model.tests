@@ -1,5 +1,5 @@
 // Compares a survey with a plain list of all its samples, which is recounted after each step.
-import unseen { CountAboveSessions, Level, Row, Sort, StopRule, Survey }
+import unseen { CountAboveSessions, KeptAndDropped, Level, Row, Sort, StopRule, Survey }
 
 // With only five, samples often have a kind in common.
 type Moth = hawk | tiger | ermine | carpet | pug
@@ -7,7 +7,12 @@ type Times = Int where 0 <= it <= 4
 
 type SingleStep = observe(Moth, Times) | merge(List<Moth>)
 type SessionStep = session(List<Moth>) | merge(List<List<Moth>>) | summary(List<List<Moth>>)
-type Step = singly(SingleStep) | by_session(SessionStep) | combine(Moth, Moth)
+
+type Step =
+  | singly(SingleStep)
+  | by_session(SessionStep)
+  | combine(Moth, Moth)
+  | combine_all(Map<Moth, Moth>)
 
 fn SingleStep.apply(self, edit survey: Survey<Moth>) {
   match self {
@@ -47,6 +52,7 @@ fn Step.apply(self, edit survey: Survey<Moth>) {
     :singly(step) => step.apply(edit survey)
     :by_session(step) => step.apply(edit survey)
     :combine(drop, keep) => survey.combine(drop, keep)
+    :combine_all(pairs) => survey.combine_all(pairs)
   }
 }
 
@@ -150,6 +156,64 @@ test "combining kinds agrees with renaming one in the samples" (
   for (drop, keep) in pairs { samples = combine_both(edit survey, samples, drop, keep) }
 }
 
+// Combines many pairs in the survey and in its samples, and returns those.
+fn combine_all_in_both(
+  edit survey: Survey<Moth>,
+  samples: [List<Moth>],
+  pairs: Map<Moth, Moth>,
+) -> List<List<Moth>> {
+  needed = pairs.filter((drop, keep) => drop != keep)
+  var after = copy samples
+  for drop, keep in needed { after = renamed(after, drop, keep) }
+
+  if needed.values().any(keep => needed.has(keep)) {
+    expect survey.combine_all(pairs) fails KeptAndDropped {}
+    after = copy samples
+  } else if Moth.all.any(moth => recount(after, moth) > samples.size) {
+    expect survey.combine_all(pairs) fails CountAboveSessions {}
+    after = copy samples
+  } else {
+    survey.combine_all(pairs)
+  }
+
+  expect_agreement(survey, after)
+  after
+}
+
+// Returns false at the first pair that's refused.
+fn combine_one_at_a_time(edit survey: Survey<Moth>, pairs: [MapEntry<Moth, Moth>]) -> Bool {
+  for pair in pairs {
+    survey.combine(pair.key, pair.value) catch _ { return false }
+  }
+
+  true
+}
+
+// A drawn table usually keeps a kind that it drops, so this leaves those pairs out.
+test "many pairs give what one at a time would, in either order" (
+  steps: List<Step>,
+  drawn: Map<Moth, Moth>,
+) {
+  var at_once = Survey<Moth>.new()
+  for step in steps { _ = outcome(edit at_once, step) }
+  var in_turn = copy at_once
+
+  pairs = drawn.filter((_, keep) => (drawn.get(keep) else keep) == keep)
+  if combine_one_at_a_time(edit in_turn, each(pairs.entry_list(), pairs.entry_list().reversed())) {
+    at_once.combine_all(pairs)
+    expect_same_answers(at_once, in_turn)
+  } else {
+    expect at_once.combine_all(pairs) fails CountAboveSessions {}
+  }
+}
+
+test "every table of pairs agrees with renaming kinds in the samples" {
+  sessions: List<List<Moth>> = [[:pug, :hawk], [:tiger], [:hawk, :ermine], [:hawk], [:tiger]]
+  var pairs = Map<Moth, Moth>(), survey = survey_of(sessions)
+  for drop in Moth.all { pairs[drop] = each(Moth.all) }
+  _ = combine_all_in_both(edit survey, sessions, pairs)
+}
+
 test "a survey takes just the samples that are of its first sample's sort" (steps: List<Step>) {
   var survey = Survey<Moth>.new(), samples = List<List<Moth>>(), sorts = List<Sort>()
   for step in steps {
@@ -158,6 +222,11 @@ test "a survey takes just the samples that are of its first sample's sort" (step
       :by_session(session) => (Sort.sessions, session.samples())
       :combine(drop, keep) => {
         samples = combine_both(edit survey, samples, drop, keep)
+        expect survey.sort == sorts.first()
+        continue
+      }
+      :combine_all(pairs) => {
+        samples = combine_all_in_both(edit survey, samples, pairs)
         expect survey.sort == sorts.first()
         continue
       }
