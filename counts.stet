@@ -36,6 +36,23 @@ pub spec fn order_combined<Kind: Key + Copy>(kinds: [Kind], drop: Kind, keep: Ki
   kinds[..first] + [keep] + kinds[first..].filter(kind => kind != drop and kind != keep)
 }
 
+// The sum of the counts that `name` has once each key of `names` has its new name.
+pub spec fn count_renamed<Kind: Key + Copy>(
+  entries: [MapEntry<Kind, Int>],
+  names: Map<Kind, Kind>,
+  name: Kind,
+) -> Int {
+  entries.sum(entry => if (names.get(entry.key) else entry.key) == name { entry.value } else { 0 })
+}
+
+// Each new name takes the earliest place of the kinds that get it.
+pub spec fn order_renamed<Kind: Key + Copy>(kinds: [Kind], names: Map<Kind, Kind>) -> [Kind] {
+  last = kinds.last() else return []
+  before = order_renamed(kinds[..kinds.size - 1], names)
+  name = names.get(last) else last
+  if before.has(name) { before } else { before + [name] }
+}
+
 pub fn Counts.new() -> Counts<Kind> {
   claim result.by_kind.is_empty() and result.total == 0
 
@@ -174,7 +191,36 @@ proof fn order_combined_grows<Kind: Key + Copy>(kinds: [Kind], next: Kind, drop:
 // Counts everything again, with each key of `names` under its new name. Kinds that get the same
 // name land wherever the first of them was.
 pub fn Counts.renamed(self, names: Map<Kind, Kind>) -> Counts<Kind> {
+  spec entries = @by_kind.entry_list()
+
+  claim every name: Kind { result.of(name) == count_renamed(entries, names, name) }
+  claim result.total == @total
+  claim result.by_kind.keys() == order_renamed(@by_kind.keys(), names)
+  claim every other: Kind {
+    names.has(other) or (any _, name in names { name == other }) or result.of(other) == @of(other)
+  }
+
   var renamed = Counts<Kind>.new()
-  for kind, count in @by_kind { renamed.add(names.get(kind) else kind, count) }
+  spec var done = List<Kind>()
+  for kind, count in @by_kind {
+    invariant renamed.total + _rest.entry_list().sum(entry => entry.value) == @total
+    invariant every name: Kind {
+      renamed.of(name) + count_renamed(_rest.entry_list(), names, name)
+        == count_renamed(entries, names, name)
+    }
+
+    invariant every other: Kind {
+      names.has(other)
+        or (any _, name in names { name == other })
+        or renamed.of(other) == if _rest.has(other) { 0 } else { @of(other) }
+    }
+
+    invariant done + _rest.entry_list().map(entry => entry.key) == @by_kind.keys()
+    invariant renamed.by_kind.keys() == order_renamed(done, names)
+
+    spec done = done + [kind]
+    renamed.add(names.get(kind) else kind, count)
+  }
+
   renamed
 }

@@ -1,12 +1,12 @@
 // Claims about several calls. The package's users can't import this file.
 import ./counts { order_after, present_in }
 import ./ranges
-import ./unseen { Advice, Level, Problem, StopRule, Survey }
+import ./unseen { Advice, CountAboveSessions, KeptAndDropped, Level, Problem, StopRule, Survey }
 
 // A rebuilt survey can stand in for its original, since the two start alike (`rebuild_from_own`),
 // surveys that are alike give the same answers (`answers_agree`, `ranges_agree`), and each call
-// treats them the same and leaves them alike (`outcomes_agree`, `combining_agrees`). A new call or
-// answer needs adding to those.
+// treats them the same and leaves them alike (`outcomes_agree`, `combining_agrees`,
+// `combining_all_agrees`). A new call or answer needs adding to those.
 spec fn are_alike<Kind: Key + Copy + Owned>(a: Survey<Kind>, b: Survey<Kind>) -> Bool {
   a.sort == b.sort
     and a.samples == b.samples
@@ -188,6 +188,34 @@ fn combining_agrees<Kind: Key + Copy + Owned>(
   is_refused(edit a, drop, keep) == is_refused(edit b, drop, keep)
 }
 
+type Refusal = kept_and_dropped | count_above_sessions
+
+fn refusal_of_all<Kind: Key + Copy + Owned>(
+  edit survey: Survey<Kind>,
+  pairs: Map<Kind, Kind>,
+) -> Refusal? {
+  survey.combine_all(pairs) catch problem {
+    return match problem {
+      KeptAndDropped(_) => :kept_and_dropped
+      CountAboveSessions(_) => :count_above_sessions
+    }
+  }
+
+  none
+}
+
+fn combining_all_agrees<Kind: Key + Copy + Owned>(
+  edit a: Survey<Kind>,
+  edit b: Survey<Kind>,
+  pairs: Map<Kind, Kind>,
+) -> Bool {
+  claim if are_alike(old a, old b) { result and are_alike(a, b) }
+
+  proof tallies_agree(a, b)
+  prove if are_alike(a, b) { a.counts().entry_list() == b.counts().entry_list() }
+  refusal_of_all(edit a, pairs) == refusal_of_all(edit b, pairs)
+}
+
 // Asking to be surer never makes anyone stop sooner.
 fn lower_level_stops_too<Kind: Key + Copy + Owned>(
   survey: Survey<Kind>,
@@ -229,6 +257,7 @@ fn use_all<Kind: Key + Copy + Owned>(kind: Kind, session: [Kind], rule: StopRule
   _ = ranges_agree(rebuilt, survey, 1, rule, :percent_95)
   _ = outcomes_agree(edit rebuilt, edit survey, :merge, Survey<Kind>.new(), Survey<Kind>.new())
   _ = combining_agrees(edit rebuilt, edit survey, kind, kind)
+  _ = combining_all_agrees(edit rebuilt, edit survey, Map())
   survey.advice(rule)
 }
 

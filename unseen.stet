@@ -4,7 +4,7 @@ pub module
 
 must not panic
 
-import ./counts { Counts, order_after, order_combined, present_in }
+import ./counts { Counts, count_renamed, order_after, order_combined, order_renamed, present_in }
 import ./estimates
 import ./ranges
 
@@ -291,11 +291,45 @@ KeptAndDropped is Shown {
 // drop to the kind to keep, and a pair that names one kind twice is ignored.
 pub fn Survey.combine_all(edit self, pairs: Map<Kind, Kind>)
     fails KeptAndDropped | CountAboveSessions {
+  spec before = (old self).counts().entry_list()
+
+  claim if any drop, keep in pairs { drop != keep and pairs.has(keep) and pairs[keep] != keep } {
+    fails KeptAndDropped
+  } else if old @sort == :sessions
+      and any kind: Kind { count_renamed(before, pairs, kind) > old @samples } {
+    fails CountAboveSessions
+  } else {
+    succeeds
+  }
+
+  claim if fails { identical(self, old self) }
+  claim if succeeds {
+    every kind: Kind { @count(kind) == count_renamed(before, pairs, kind) }
+  }
+
+  claim if succeeds {
+    @counts().keys() == order_renamed((old self).counts().keys(), pairs)
+  }
+
+  // No observation is lost or invented, and no other kind is touched.
+  claim @samples == old @samples and @sort == old @sort
+  claim @observations() == (old self).observations()
+  claim every other: Kind {
+    pairs.has(other)
+      or (any _, keep in pairs { keep == other })
+      or @count(other) == (old self).count(other)
+  }
+
   if pairs.any((_, keep) => pairs.get(keep) is some(next) and next != keep) {
     fail KeptAndDropped {}
   }
 
   combined = @seen.renamed(pairs)
+  prove every kind, count in combined.by_kind { count == combined.of(kind) }
+  prove every kind, count in combined.by_kind { count == count_renamed(before, pairs, kind) }
+  prove every _, count in combined.by_kind { count <= combined.total }
+
+  // No summary can have such a count, so the survey couldn't be rebuilt.
   if combined.by_kind.any((_, count) => count > @samples) { fail CountAboveSessions {} }
   @seen = combined
 }
