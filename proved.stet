@@ -239,8 +239,8 @@ fn lower_level_stops_too<Kind: Key + Copy + Owned>(
 }
 
 // A generic function is proved only for the types that something calls it with, so these calls have
-// all of the package's claims proved for several types of kind. A user's release proves them again
-// for the user's own type, and fails if it can't, so a proof mustn't suit just one type.
+// all of the package's claims proved for several types of kind. A user's release proves again what
+// it needs to rule out panics, and fails if it can't, so a proof mustn't suit just one type.
 fn use_all<Kind: Key + Copy + Owned>(kind: Kind, session: [Kind], rule: StopRule) -> Advice {
   var survey = Survey<Kind>.new()
   survey.observe(kind)

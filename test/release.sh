@@ -1,6 +1,6 @@
 #!/bin/sh
 # Adds the package to a new program, as README.md says to, and releases that program. Its release
-# proves the package's claims again for its own type of kind, without the proofs saved here. It
+# proves that the package can't panic for its own type of kind, without the proofs saved here. It
 # does so only for the calls that the program makes, so this one makes them all.
 set -eu
 
@@ -27,6 +27,11 @@ fn main() {
   crash_hashes.combine(drop: 1, keep: 3)
   Console.print("{crash_hashes.counts().keys()}")
 
+  crash_hashes.combine_all(Map.of_pairs([(3, 4), (2, 5)]))
+  (samples, observations) = (crash_hashes.samples, crash_hashes.observations())
+  rebuilt = Survey<u64>.rebuild(crash_hashes.sort, crash_hashes.counts(), samples, observations)
+  Console.print("{rebuilt.counts().keys()}")
+
   var singly = Survey<u64>.new()
   singly.observe(1)
   Console.print("{singly.chance_per_observation()} {singly.expected_gain(1) is none}")
@@ -44,6 +49,7 @@ stet release
 test "$(out/main)" = "2
 4 1
 [3, 2]
+[4, 5]
 1 true
 keep_going
 true
