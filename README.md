@@ -40,6 +40,7 @@ A kind is any type that can be a Map's key and owns its data, such as a Text, an
 | `observe_summary(sessions, counts)` | Records many sessions at once, just as merging them would. `counts` is a Map of how many of them each kind was seen in. A kind with a count of 0 isn't seen. |
 | `merge(other)` | Adds the samples of another survey. |
 | `combine(drop, keep)` | Makes two kinds one, under the name `keep`. See [Combining two kinds](#combining-two-kinds). |
+| `combine_all(pairs)` | Does that for a Map from each kind to drop to the kind to keep. See [Combining many pairs](#combining-many-pairs). |
 | `Survey.rebuild(sort, counts, samples, observations)` | Makes a survey again from its stored numbers. See [Carrying on later](#carrying-on-later). |
 | `sort` | `:single_observations` or `:sessions`, or none before the first sample. |
 | `samples`, `observations()`, `kinds()` | The totals so far. |
@@ -121,9 +122,32 @@ fn main() {
 - Nothing changes if the dropped kind hasn't been seen, or if the two are the same.
 - The samples, the observations and the sort stay as they were.
 - The dropped name is forgotten. If it arrives again, by any call, it's a new kind.
-- It takes time in proportion to the number of kinds, and holds a second copy of the counts while it runs.
+- It takes time in proportion to the number of kinds, and holds a second copy of the counts while it runs. So for many pairs, use `combine_all`.
 
 A survey doesn't know which sessions two kinds shared, so **a session that had both is counted twice.** That makes the kind look better known than it is, which can advise stopping too soon. If the sum would be above the number of sessions, the call fails with `CountAboveSessions` and changes nothing, since such a survey couldn't be rebuilt. It never fails for single observations. If you know how many sessions had either kind, put that count in a summary for a new survey instead.
+
+## Combining many pairs
+Give `combine_all` a Map from each kind to drop to the kind to keep. Its time is in proportion to the kinds plus the pairs.
+
+```stet
+import field/unseen { Survey }
+
+fn main() {
+  var crashes = Survey<Text>.new()
+  for signature in ["timeout", "segv", "stall", "leak", "hang"] { crashes.observe(signature) }
+
+  crashes.combine_all(Map.of_pairs([("timeout", "hang"), ("stall", "hang"), ("leak", "oom")]))
+  Console.print(crashes.counts().keys().join(", "))  // hang, segv, oom
+  Console.print("{crashes.count("hang")}")  // 3
+}
+```
+
+It gives what combining those pairs one at a time would, order of discovery included. So here too, **a session that had several of the kinds is counted for each.** A pair that names one kind twice is ignored. A refusal is the first of these, and changes nothing, even for the pairs that were fine:
+
+| Failure | When |
+|-|-|
+| `KeptAndDropped` | A kind is kept by one pair and dropped by another, whether or not those kinds have been seen. Point each dropped kind straight at its final name. |
+| `CountAboveSessions` | A combined count would be above the number of sessions. |
 
 ## Carrying on later
 Store a survey's `sort`, its `counts()` in their order, its `samples` and its `observations()`. `Survey.rebuild` makes the survey again from those:
@@ -189,10 +213,11 @@ These are proved for surveys of Text, Int, u64, u8, one record and one variant. 
 - An observation, a session, a summary or a merge adds exactly what it was given to each kind's count and to the totals, with a kind counted once in a session. It's refused exactly when a `Problem` above applies, and then gives the first of them and changes nothing.
 - Combining two different kinds gives the kept one the sum of their counts, and the dropped one 0. It changes no other count, and not the samples, the observations or the sort.
 - Combining two different kinds is refused exactly when the survey is of sessions and their counts add up to more than the number of sessions. A refusal changes nothing, and nor does dropping a kind that hasn't been seen or giving the same kind twice.
+- Combining many pairs gives each kind the sum of the counts that end up under its name. It changes no count but those of the kinds named, and not the samples, the observations or the sort. It's refused exactly when one of its two failures above applies, and then gives the first of them and changes nothing.
 - No survey holds both sorts. It has no sort until its first sample, and then keeps that sample's sort.
 - A rebuild is refused exactly when its numbers break one of the four rules above. One that's accepted has exactly the sort, the counts and the totals that it was given, with the kinds in their order.
 - A rebuild from a survey's own numbers is never refused, and the result gives every answer that the original does, then and after any further calls. That includes ranges, cautious advice, refusals, and being merged into another survey. Storing the numbers is up to you.
-- Kinds are listed in the order of discovery. When samples are added, those already seen keep their places, and new ones follow, in the order that the session, the summary or the other survey first had them. Combining puts the kept kind in the earlier of the two places, and the others keep their order.
+- Kinds are listed in the order of discovery. When samples are added, those already seen keep their places, and new ones follow, in the order that the session, the summary or the other survey first had them. Combining, for one pair or many, puts a kept kind in the earliest place of the kinds that it now stands for, and the others keep their order.
 - The tally always says what a recount would, and adds up to exactly the kinds and observations recorded, including after merging or combining. Its rows are rarest first, with no count repeated.
 - `unseen()` follows the formula above, to within 1 part in 10^14 for rounding. It's above 0 exactly when there are at least two samples, a kind seen once, and another seen once or twice.
 - Richness is the kinds seen plus `unseen()`. It's finite, and never below the number of kinds seen.
@@ -216,6 +241,8 @@ The proof can't see into logarithms and exponentials. So the bounds on the gain,
 - That ranges and cautious advice are quick enough to ask for after every sample. test/large.stet does, with a million kinds.
 - That a summary's time doesn't depend on its sessions. A test records 2^63 − 1 of them.
 - That combining is quick, and its time doesn't depend on the samples. test/large.stet combines two of a million kinds, in a survey of over 2^62 sessions.
+- That many pairs give just what one at a time would. Each way is proved to follow its own rule above, and tests compare the two.
+- That combining many pairs and rebuilding are quick. test/large.stet folds a million signatures into 100 bugs, and rebuilds surveys of about a million kinds.
 - That a program which adds the package can be released. test/release.sh tries one, whose kinds are u64.
 
 **Checked at run time,** with a panic: that a threshold is from 0 to 1, that `min_samples` is from 0 to 2^56, and that `more_samples` isn't negative. Test a threshold from outside with `Threshold.of(x)`. A survey holds at most 2^32 − 1 kinds, as a Map does. A kind of a recursive type, such as a tree, can run out of stack if it's nested very deeply, so a program that says `must not panic` can't use such a type.
