@@ -1,6 +1,6 @@
 // Runs millions of observations through a real build, asking for advice and ranges after each
 // sample, and checks the tally against what it must be.
-import unseen { Range, Row, StopRule, Survey }
+import unseen { CountAboveSessions, Range, Row, StopRule, Survey }
 
 const kinds = 1_000_000
 const never_stop = StopRule { min_samples: 1000, threshold: 0.0 }
@@ -63,6 +63,23 @@ fn check_combining(edit survey: Survey<Text>) {
   }
 }
 
+// A combine that's refused or changes nothing takes constant time. If any of these went through the
+// kinds, they would take hours.
+fn check_idle_combining() {
+  var survey = Survey<Text>.new()
+  survey.observe_session(List.filled_by(kinds, kind => "kind {kind}"))
+
+  started = Clock.monotonic()
+  for kind in 1..kinds {
+    name = "kind {kind}"
+    survey.combine(drop: name, keep: name)
+    survey.combine(drop: "never seen", keep: name)
+    survey.combine(drop: name, keep: "kind 0") catch CountAboveSessions(_) {}
+    if survey.kinds() != kinds { panic("combining {name} should have changed nothing") }
+    if Clock.monotonic() - started > 10s { panic("idle combines had only reached {name} in 10s") }
+  }
+}
+
 // Folds each of many signatures into the bug whose number is its remainder by 100.
 fn check_folding(signatures: Int) {
   var survey = Survey<Text>.new(), pairs = Map<Text, Text>()
@@ -115,6 +132,7 @@ fn check_sessions() {
 fn main() {
   check_single_observations()
   check_sessions()
+  check_idle_combining()
   check_folding(100_000)
   check_folding(kinds)
 }

@@ -64,6 +64,22 @@ test "cautious advice for sessions goes by the next session" {
   expect branches.cautious_advice(rule, :percent_95) == :not_sure_yet
 }
 
+test "enough sessions that find nothing give a cautious stop too" {
+  rule = StopRule { min_samples: 60, threshold: 0.05 }
+  var crashes = Survey<Text>.new()
+  for _ in 0..76 { crashes.observe_session([]) }
+  expect crashes.advice(rule) == :stop
+  expect crashes.cautious_advice(rule, :percent_95) == :not_sure_yet
+
+  crashes.observe_session([])
+  expect crashes.cautious_advice(rule, :percent_95) == :stop
+  expect crashes.chance_of_new_range(:percent_95).high.to_fixed(6) == "0.049889"
+  expect crashes.cautious_advice(rule, :percent_99) == :not_sure_yet
+  expect crashes.chance_of_new_range(:percent_99).high.to_fixed(6) == "0.086167"
+  expect crashes.richness() == 0.0 and crashes.richness_range(each(Level.all)) is none
+  expect crashes.chance_per_observation() == 1.0
+}
+
 type Few = Int where 0 <= it <= 40
 type Sessions = Int where it >= 2
 

@@ -65,6 +65,26 @@ test "keeping a kind that hasn't been seen renames the dropped one" {
   expect birds.expected_gain(16) == before.expected_gain(16)
 }
 
+test "two kinds can swap names by way of a spare one" {
+  var birds = Survey<Text>.new()
+  for (bird, times) in [("wren", 8), ("robin", 2), ("owl", 1)] { birds.observe(bird, times) }
+  birds.combine(drop: "wren", keep: "spare")
+  birds.combine(drop: "robin", keep: "wren")
+  birds.combine(drop: "spare", keep: "robin")
+  expect listed(birds) == "robin 8, wren 2, owl 1"
+}
+
+test "combining can raise the richness, by leaving fewer kinds that were seen twice" {
+  var birds = Survey<Text>.new()
+  for number in 0..20 { birds.observe("rare {number}") }
+  for (bird, times) in [("jay", 2), ("owl", 2), ("wren", 76)] { birds.observe(bird, times) }
+  expect birds.richness().is_near(122.0, 1e-12)
+
+  birds.combine(drop: "jay", keep: "wren")
+  expect birds.kinds() == 22 and listed(birds).ends_with(", wren 78, owl 2")
+  expect birds.chance_of_new() == 0.2 and birds.richness().is_near(220.0, 1e-12)
+}
+
 test "dropping a kind that hasn't been seen, or the one that's kept, changes nothing" {
   before = each(sixteen_birds(), Survey<Text>.new(), sessions_of([["wren"]]))
   var birds = copy before
@@ -178,6 +198,19 @@ test "many pairs are refused whole for a count above the sessions" {
   crashes.observe_session([])
   crashes.combine_all(pairs)
   expect listed(crashes) == "hang 6, oom 1"
+}
+
+test "a session counts for each of its kinds that many pairs combine, and those are forgotten" {
+  var crashes = sessions_of([["hang", "timeout", "stall"], []])
+  pairs = Map<Text, Text>.of_pairs([("timeout", "hang"), ("stall", "hang")])
+  expect crashes.combine_all(pairs) fails CountAboveSessions {}
+
+  crashes.observe_session([])
+  crashes.combine_all(pairs)
+  expect listed(crashes) == "hang 3"
+
+  crashes.observe_session(["stall"])
+  expect listed(crashes) == "hang 3, stall 1" and crashes.chance_of_new() == 0.25
 }
 
 test "many pairs can add up to the largest Int" {

@@ -77,6 +77,25 @@ test "adding up the counts notices lost single observations, but not lost counts
   expect stored(:sessions, counts, 100, 90).rebuilt() is not none
 }
 
+test "two counts that were swapped go unnoticed" {
+  counts: List<(Text, Int)> = [("wren", 1), ("robin", 1), ("jay", 8)]
+  birds = Survey<Text>.rebuild(:single_observations, Map.of_pairs(counts), 10, 10)
+  expect birds.counts().map((kind, count) => (kind, count)) == counts
+  expect birds.chance_of_new() == 0.2 and birds.richness().is_near(3.9, 1e-14)
+}
+
+test "a wrong number of sessions that no count is above goes unnoticed, and can advise stopping" {
+  rule = StopRule { min_samples: 20, threshold: 0.05 }
+  counts = Map<Text, Int>.of_pairs([("segv", 20), ("hang", 1), ("leak", 1)])
+  right = Survey<Text>.rebuild(:sessions, counts, 20, 22)
+  expect right.chance_of_new() == 0.1 and right.richness().is_near(3.95, 1e-14)
+  expect right.advice(rule) == :keep_going
+
+  wrong = Survey<Text>.rebuild(:sessions, counts, 200, 22)
+  expect wrong.chance_of_new() == 0.01 and wrong.richness().is_near(3.995, 1e-14)
+  expect wrong.advice(rule) == :stop
+}
+
 // A rebuild may be refused, but it may never make a survey that differs from what it was given.
 fn expect_refused_or_exact(numbers: Stored) {
   survey = numbers.rebuilt() else return
