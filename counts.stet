@@ -20,6 +20,18 @@ pub type Counts<Kind: Key + Copy + Owned> {
   claim @tally.values().sum() == @by_kind.size
   claim @tally.entry_list().sum(row => row.key * row.value) == @total
 
+// Each kind to drop, with the kind to keep. One pair has a case of its own, since making a Map for
+// it would slow a small survey's `combine` by up to a fifth.
+pub type Pairs<Kind: Key + Copy> = one(read Kind, read Kind) | many(read Map<Kind, Kind>)
+
+// A kind that isn't dropped is kept for itself.
+inline fn Pairs.kept_for(self, kind: Kind) -> read Kind {
+  match self {
+    :one(drop, keep) => if kind == drop { keep } else { kind }
+    :many(kept) => kept.get(kind) else kind
+  }
+}
+
 // The known kinds keep their places, and the new ones among `arrivals` follow in their own order.
 pub spec fn order_after<Kind: Key + Copy>(known: Map<Kind, Int>, arrivals: [Kind]) -> [Kind] {
   known.keys() + arrivals.filter(kind => not known.has(kind))
@@ -30,27 +42,36 @@ pub spec fn present_in<Kind: Key + Copy>(entries: [MapEntry<Kind, Int>]) -> [Kin
   entries.filter(entry => entry.value > 0).map(entry => entry.key)
 }
 
+// The kind that this one's observations belong to once the pairs have been combined.
+spec fn kind_combined<Kind: Key + Copy>(kind: Kind, pairs: Pairs<Kind>) -> Kind {
+  match pairs {
+    :one(drop, keep) if kind == drop => keep
+    :many(kept) if kept.has(kind) => kept[kind]
+    else => kind
+  }
+}
+
+// The sum of the counts that end up under `keep`.
+pub spec fn count_combined<Kind: Key + Copy>(
+  entries: [MapEntry<Kind, Int>],
+  pairs: Pairs<Kind>,
+  keep: Kind,
+) -> Int {
+  entries.sum(entry => if kind_combined(entry.key, pairs) == keep { entry.value } else { 0 })
+}
+
+// Each kept kind takes the earliest place of the kinds that end up under it.
+pub spec fn order_combined<Kind: Key + Copy>(kinds: [Kind], pairs: Pairs<Kind>) -> [Kind] {
+  last = kinds.last() else return []
+  before = order_combined(kinds[..kinds.size - 1], pairs)
+  keep = kind_combined(last, pairs)
+  if before.has(keep) { before } else { before + [keep] }
+}
+
 // `keep` takes the earlier of the two kinds' places, and the other kinds keep their order.
-pub spec fn order_combined<Kind: Key + Copy>(kinds: [Kind], drop: Kind, keep: Kind) -> [Kind] {
+pub spec fn order_for_one_pair<Kind: Key + Copy>(kinds: [Kind], drop: Kind, keep: Kind) -> [Kind] {
   first = kinds.find_where(kind => kind == drop or kind == keep) else return kinds
   kinds[..first] + [keep] + kinds[first..].filter(kind => kind != drop and kind != keep)
-}
-
-// The sum of the counts that `name` has once each key of `names` has its new name.
-pub spec fn count_renamed<Kind: Key + Copy>(
-  entries: [MapEntry<Kind, Int>],
-  names: Map<Kind, Kind>,
-  name: Kind,
-) -> Int {
-  entries.sum(entry => if (names.get(entry.key) else entry.key) == name { entry.value } else { 0 })
-}
-
-// Each new name takes the earliest place of the kinds that get it.
-pub spec fn order_renamed<Kind: Key + Copy>(kinds: [Kind], names: Map<Kind, Kind>) -> [Kind] {
-  last = kinds.last() else return []
-  before = order_renamed(kinds[..kinds.size - 1], names)
-  name = names.get(last) else last
-  if before.has(name) { before } else { before + [name] }
 }
 
 pub fn Counts.new() -> Counts<Kind> {
@@ -136,47 +157,85 @@ pub fn Counts.merge(edit self, other: Counts<Kind>) {
   }
 }
 
-// A Map can't replace a key in its place, so this counts everything again under the new name. The
-// kept kind then lands wherever the first of the two was.
-pub fn Counts.combine(edit self, drop: Kind, keep: Kind) {
-  require drop != keep
+// A Map can't replace a key in its place, so this counts everything again, each kind under the one
+// that's kept for it. A kept kind then lands wherever the first of its kinds was. It's inline, as
+// `kept_for` is, so that the loop doesn't test which case `pairs` is for each kind.
+pub inline fn Counts.combined(self, pairs: Pairs<Kind>) -> Counts<Kind> {
+  spec entries = @by_kind.entry_list()
 
-  claim @of(drop) == 0 and @of(keep) == (old self).of(keep) + (old self).of(drop)
-  claim every other: Kind {
-    other == drop or other == keep or @of(other) == (old self).of(other)
-  }
-
-  claim @total == old @total
-  claim @by_kind.keys() == order_combined((old @by_kind).keys(), drop, keep)
+  claim every keep: Kind { result.of(keep) == count_combined(entries, pairs, keep) }
+  claim result.total == @total
+  claim result.by_kind.keys() == order_combined(@by_kind.keys(), pairs)
 
   var combined = Counts<Kind>.new()
   spec var done = List<Kind>()
   for kind, count in @by_kind {
     invariant combined.total + _rest.entry_list().sum(entry => entry.value) == @total
-    invariant combined.of(drop) == 0
-    invariant combined.of(keep)
-      == (if _rest.has(keep) { 0 } else { @of(keep) })
-        + (if _rest.has(drop) { 0 } else { @of(drop) })
-    invariant every other: Kind {
-      other == drop
-        or other == keep
-        or combined.of(other) == if _rest.has(other) { 0 } else { @of(other) }
+    invariant every keep: Kind {
+      combined.of(keep) + count_combined(_rest.entry_list(), pairs, keep)
+        == count_combined(entries, pairs, keep)
     }
 
     invariant done + _rest.entry_list().map(entry => entry.key) == @by_kind.keys()
-    invariant combined.by_kind.keys() == order_combined(done, drop, keep)
+    invariant combined.by_kind.keys() == order_combined(done, pairs)
 
-    proof order_combined_grows(done, kind, drop, keep)
     spec done = done + [kind]
-    combined.add(if kind == drop { keep } else { kind }, count)
+    combined.add(pairs.kept_for(kind), count)
   }
 
-  self = combined
+  combined
+}
+
+// With one pair, `keep` gets both counts, and every other kind has its own.
+pub proof fn one_pair_moves_one_count<Kind: Key + Copy + Owned>(
+  seen: Counts<Kind>,
+  drop: Kind,
+  keep: Kind,
+) {
+  require drop != keep
+
+  claim every kind: Kind {
+    count_combined(seen.by_kind.entry_list(), :one(drop, keep), kind)
+      == if kind == drop {
+        0
+      } else {
+        seen.of(kind) + if kind == keep { seen.of(drop) } else { 0 }
+      }
+  }
+}
+
+// With many pairs, a kind that none of them names has its own count.
+pub proof fn unnamed_kinds_keep_counts<Kind: Key + Copy + Owned>(
+  seen: Counts<Kind>,
+  pairs: Map<Kind, Kind>,
+) {
+  claim every other: Kind {
+    pairs.has(other)
+      or (any _, keep in pairs { keep == other })
+      or count_combined(seen.by_kind.entry_list(), :many(pairs), other) == seen.of(other)
+  }
+}
+
+// With one pair, the two ways of saying the order agree, so long as no kind is listed twice.
+pub proof fn one_pair_takes_earlier_place<Kind: Key + Copy>(kinds: [Kind], drop: Kind, keep: Kind) {
+  require every at, kind in kinds { not kinds[..at].has(kind) }
+
+  claim order_combined(kinds, :one(drop, keep)) == order_for_one_pair(kinds, drop, keep)
+
+  if kinds.last() is some(last) {
+    one_pair_takes_earlier_place(kinds[..kinds.size - 1], drop, keep)
+    order_for_one_pair_grows(kinds[..kinds.size - 1], last, drop, keep)
+  }
 }
 
 // One more kind goes at the end, unless it's one of the two and `keep` already has its place.
-proof fn order_combined_grows<Kind: Key + Copy>(kinds: [Kind], next: Kind, drop: Kind, keep: Kind) {
-  spec before = order_combined(kinds, drop, keep)
+proof fn order_for_one_pair_grows<Kind: Key + Copy>(
+  kinds: [Kind],
+  next: Kind,
+  drop: Kind,
+  keep: Kind,
+) {
+  spec before = order_for_one_pair(kinds, drop, keep)
   spec added = if next != drop and next != keep {
     [next]
   } else if before.has(keep) {
@@ -185,42 +244,5 @@ proof fn order_combined_grows<Kind: Key + Copy>(kinds: [Kind], next: Kind, drop:
     [keep]
   }
 
-  claim order_combined(kinds + [next], drop, keep) == before + added
-}
-
-// Counts everything again, with each key of `names` under its new name. Kinds that get the same
-// name land wherever the first of them was.
-pub fn Counts.renamed(self, names: Map<Kind, Kind>) -> Counts<Kind> {
-  spec entries = @by_kind.entry_list()
-
-  claim every name: Kind { result.of(name) == count_renamed(entries, names, name) }
-  claim result.total == @total
-  claim result.by_kind.keys() == order_renamed(@by_kind.keys(), names)
-  claim every other: Kind {
-    names.has(other) or (any _, name in names { name == other }) or result.of(other) == @of(other)
-  }
-
-  var renamed = Counts<Kind>.new()
-  spec var done = List<Kind>()
-  for kind, count in @by_kind {
-    invariant renamed.total + _rest.entry_list().sum(entry => entry.value) == @total
-    invariant every name: Kind {
-      renamed.of(name) + count_renamed(_rest.entry_list(), names, name)
-        == count_renamed(entries, names, name)
-    }
-
-    invariant every other: Kind {
-      names.has(other)
-        or (any _, name in names { name == other })
-        or renamed.of(other) == if _rest.has(other) { 0 } else { @of(other) }
-    }
-
-    invariant done + _rest.entry_list().map(entry => entry.key) == @by_kind.keys()
-    invariant renamed.by_kind.keys() == order_renamed(done, names)
-
-    spec done = done + [kind]
-    renamed.add(names.get(kind) else kind, count)
-  }
-
-  renamed
+  claim order_for_one_pair(kinds + [next], drop, keep) == before + added
 }

@@ -4,7 +4,9 @@ pub module
 
 must not panic
 
-import ./counts { Counts, count_renamed, order_after, order_combined, order_renamed, present_in }
+import ./counts {
+  Counts, count_combined, order_after, order_combined, order_for_one_pair, present_in,
+}
 import ./estimates
 import ./ranges
 
@@ -244,7 +246,8 @@ pub fn Survey.merge(edit self, other: Survey<Kind>) fails Problem {
 }
 
 // Why `combine` or `combine_all` was refused. The kinds must have shared a session, in which one
-// kind can count only once, and the survey doesn't know how many they shared.
+// kind can count only once, and the survey doesn't know how many they shared. No survey may hold
+// such a count, since `rebuild` would take it for damage.
 pub data CountAboveSessions {}
 
 CountAboveSessions is Shown {
@@ -263,7 +266,7 @@ pub fn Survey.combine(edit self, drop: Kind, keep: Kind) fails CountAboveSession
   claim if fails or not is_needed { identical(self, old self) }
   claim if succeeds and drop != keep { @count(keep) == sum and @count(drop) == 0 }
   claim if succeeds and is_needed {
-    @counts().keys() == order_combined((old self).counts().keys(), drop, keep)
+    @counts().keys() == order_for_one_pair((old self).counts().keys(), drop, keep)
   }
 
   // No observation is lost or invented, and no other kind is touched.
@@ -273,11 +276,13 @@ pub fn Survey.combine(edit self, drop: Kind, keep: Kind) fails CountAboveSession
     other == drop or other == keep or @count(other) == (old self).count(other)
   }
 
+  // These come before the recount, so a call that changes nothing takes constant time.
   if drop == keep or @count(drop) == 0 { return }
-
-  // No summary can have such a count, so the survey couldn't be rebuilt.
   if @count(drop) > @samples - @count(keep) { fail CountAboveSessions {} }
-  @seen.combine(drop, keep)
+
+  proof counts.one_pair_moves_one_count(@seen, drop, keep)
+  proof counts.one_pair_takes_earlier_place(@counts().keys(), drop, keep)
+  @seen = @seen.combined(:one(drop, keep))
 }
 
 // Why `combine_all` was refused. The result would depend on the order of the pairs.
@@ -296,7 +301,7 @@ pub fn Survey.combine_all(edit self, pairs: Map<Kind, Kind>)
   claim if any drop, keep in pairs { drop != keep and pairs.has(keep) and pairs[keep] != keep } {
     fails KeptAndDropped
   } else if old @sort == :sessions
-      and any kind: Kind { count_renamed(before, pairs, kind) > old @samples } {
+      and any kind: Kind { count_combined(before, :many(pairs), kind) > old @samples } {
     fails CountAboveSessions
   } else {
     succeeds
@@ -304,11 +309,11 @@ pub fn Survey.combine_all(edit self, pairs: Map<Kind, Kind>)
 
   claim if fails { identical(self, old self) }
   claim if succeeds {
-    every kind: Kind { @count(kind) == count_renamed(before, pairs, kind) }
+    every kind: Kind { @count(kind) == count_combined(before, :many(pairs), kind) }
   }
 
   claim if succeeds {
-    @counts().keys() == order_renamed((old self).counts().keys(), pairs)
+    @counts().keys() == order_combined((old self).counts().keys(), :many(pairs))
   }
 
   // No observation is lost or invented, and no other kind is touched.
@@ -324,12 +329,15 @@ pub fn Survey.combine_all(edit self, pairs: Map<Kind, Kind>)
     fail KeptAndDropped {}
   }
 
-  combined = @seen.renamed(pairs)
+  proof counts.unnamed_kinds_keep_counts(@seen, pairs)
+  combined = @seen.combined(:many(pairs))
   prove every kind, count in combined.by_kind { count == combined.of(kind) }
-  prove every kind, count in combined.by_kind { count == count_renamed(before, pairs, kind) }
+  prove every kind, count in combined.by_kind {
+    count == count_combined(before, :many(pairs), kind)
+  }
+
   prove every _, count in combined.by_kind { count <= combined.total }
 
-  // No summary can have such a count, so the survey couldn't be rebuilt.
   if combined.by_kind.any((_, count) => count > @samples) { fail CountAboveSessions {} }
   @seen = combined
 }
