@@ -1,5 +1,5 @@
 import unseen { Level, StopRule, Survey }
-import ./surveys { mostly_one_kind, with_rare_kinds }
+import ./surveys { mostly_one_kind, rounded, with_rare_kinds }
 
 test "a higher level takes more to be sure" {
   survey = mostly_one_kind()
@@ -15,24 +15,19 @@ test "too early and keep going are as in the plain advice, at every level" {
   expect survey.cautious_advice(StopRule { min_samples: 101, threshold: 0.1 }, level) == :too_early
 }
 
-fn chance_range(birds: Survey<Text>) -> Text {
-  range = birds.chance_of_new_range(:percent_95)
-  "{range.low.to_fixed(6)} to {range.high.to_fixed(6)}"
-}
-
 test "cautious advice waits for the high end, and isn't final" {
   rule = StopRule { min_samples: 60, threshold: 0.05 }
   var birds = Survey<Text>.new()
   birds.observe("wren", 76)
-  expect chance_range(birds) == "0.000000 to 0.050546"
+  expect rounded(birds.chance_of_new_range(:percent_95), 6) == "0.000000 to 0.050546"
   expect birds.advice(rule) == :stop and birds.cautious_advice(rule, :percent_95) == :not_sure_yet
 
   birds.observe("wren")
-  expect chance_range(birds) == "0.000000 to 0.049889"
+  expect rounded(birds.chance_of_new_range(:percent_95), 6) == "0.000000 to 0.049889"
   expect birds.advice(rule) == :stop and birds.cautious_advice(rule, :percent_95) == :stop
 
   birds.observe("owl")
-  expect chance_range(birds) == "0.002263 to 0.072627"
+  expect rounded(birds.chance_of_new_range(:percent_95), 6) == "0.002263 to 0.072627"
   expect birds.advice(rule) == :stop and birds.cautious_advice(rule, :percent_95) == :not_sure_yet
 }
 

@@ -1,14 +1,8 @@
 import unseen { CountAboveSessions, KeptAndDropped, Row, StopRule, Survey }
-import ./surveys { rounded, sixteen_birds }
+import ./surveys { rounded, sessions_of, sixteen_birds }
 
 fn listed(survey: Survey<Text>) -> Text {
   survey.counts().map((kind, count) => "{kind} {count}").join(", ")
-}
-
-fn sessions_of(sessions: [List<Text>]) -> Survey<Text> {
-  var survey = Survey<Text>.new()
-  for session in sessions { survey.observe_session(session) }
-  survey
 }
 
 test "the kept kind gets both counts, and the estimates go by them" {

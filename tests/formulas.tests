@@ -1,6 +1,7 @@
 // Compares the estimates and ranges for drawn surveys with the formulas in README.md. Their n, f1
 // and f2 come from what was drawn, and not from the survey.
 import unseen { Level, Range, Sort, Survey }
+import ./surveys { observed_singly }
 
 // How many kinds are seen once, twice and three times, and how many samples are of one common kind.
 data Makeup { f1: Few, f2: Few, f3: Few, common: Common }
@@ -126,9 +127,7 @@ fn expect_formulas(survey: Survey<Int>, sort: Sort, counts: [Int], samples: Int,
 }
 
 fn expect_formulas_singly(counts: [Int], effort: Effort) {
-  var survey = Survey<Int>.new()
-  for kind, count in counts { survey.observe(kind, count) }
-  expect_formulas(survey, :single_observations, counts, counts.sum(), effort)
+  expect_formulas(observed_singly(counts), :single_observations, counts, counts.sum(), effort)
 }
 
 test "single observations follow the formulas" (makeup: Makeup, effort: Effort) {

@@ -1,5 +1,6 @@
 // Compares a survey with a plain list of all its samples, which is recounted after each step.
 import unseen { CountAboveSessions, KeptAndDropped, Level, Row, Sort, StopRule, Survey }
+import ./surveys { sessions_of }
 
 // With only five, samples often have a kind in common.
 type Moth = hawk | tiger | ermine | carpet | pug
@@ -35,7 +36,7 @@ fn SingleStep.samples(self) -> List<List<Moth>> {
 fn SessionStep.apply(self, edit survey: Survey<Moth>) {
   match self {
     :session(moths) => survey.observe_session(moths)
-    :merge(sessions) => survey.merge(survey_of(sessions))
+    :merge(sessions) => survey.merge(sessions_of(sessions))
     :summary(sessions) => survey.observe_summary(sessions.size, summary_of(@samples()))
   }
 }
@@ -54,12 +55,6 @@ fn Step.apply(self, edit survey: Survey<Moth>) {
     :combine(drop, keep) => survey.combine(drop, keep)
     :combine_all(pairs) => survey.combine_all(pairs)
   }
-}
-
-fn survey_of(sessions: [List<Moth>]) -> Survey<Moth> {
-  var survey = Survey<Moth>.new()
-  for session in sessions { survey.observe_session(session) }
-  survey
 }
 
 // A kind counts once in a session, however often it's listed.
@@ -152,7 +147,7 @@ test "combining kinds agrees with renaming one in the samples" (
   sessions: List<List<Moth>>,
   pairs: List<(Moth, Moth)>,
 ) {
-  var survey = survey_of(sessions), samples = without_repeats(sessions)
+  var survey = sessions_of(sessions), samples = without_repeats(sessions)
   for (drop, keep) in pairs { samples = combine_both(edit survey, samples, drop, keep) }
 }
 
@@ -209,7 +204,7 @@ test "many pairs give what one at a time would, in either order" (
 
 test "every table of pairs agrees with renaming kinds in the samples" {
   sessions: List<List<Moth>> = [[:pug, :hawk], [:tiger], [:hawk, :ermine], [:hawk], [:tiger]]
-  var pairs = Map<Moth, Moth>(), survey = survey_of(sessions)
+  var pairs = Map<Moth, Moth>(), survey = sessions_of(sessions)
   for drop in Moth.all { pairs[drop] = each(Moth.all) }
   _ = combine_all_in_both(edit survey, sessions, pairs)
 }
@@ -247,7 +242,7 @@ test "a survey takes just the samples that are of its first sample's sort" (step
 }
 
 test "merging a survey with itself doubles every count" (sessions: List<List<Moth>>) {
-  var survey = survey_of(sessions)
+  var survey = sessions_of(sessions)
   survey.merge(survey)
   expect_agreement(survey, without_repeats(sessions + sessions))
 }
@@ -256,9 +251,9 @@ test "a merge has the estimates of one survey of all the samples" (
   first: List<List<Moth>>,
   second: List<List<Moth>>,
 ) {
-  var merged = survey_of(second)
-  merged.merge(survey_of(first))
-  whole = survey_of(first + second)
+  var merged = sessions_of(second)
+  merged.merge(sessions_of(first))
+  whole = sessions_of(first + second)
   expect merged.chance_of_new() == whole.chance_of_new()
   expect merged.chance_per_observation() == whole.chance_per_observation()
   expect merged.richness() == whole.richness()

@@ -1,19 +1,8 @@
 // Checks the ranges against answers that were worked out elsewhere.
 import unseen { Level, Range, Survey }
-import ./surveys { mostly_one_kind, rounded, sixteen_birds, with_rare_kinds }
+import ./surveys { hundred_sessions, mostly_one_kind, rounded, sixteen_birds, with_rare_kinds }
 
 const any_chance = Range { low: 0.0, high: 1.0 }
-
-// They all have the same nine kinds, and twenty have one of their own too.
-fn hundred_sessions() -> Survey<Int> {
-  var survey = Survey<Int>.new()
-  common = List.filled_by(9, kind => kind)
-  for session in 0..100 {
-    survey.observe_session(if session < 20 { common + [100 + session] } else { common })
-  }
-
-  survey
-}
 
 fn sessions_of_ten_new_kinds(sessions: Int) -> Survey<Int> {
   var survey = Survey<Int>.new()
@@ -155,13 +144,14 @@ test "the gain has a range for the least and the most effort in the largest surv
 
 test "a summary has exactly the ranges of its sessions" {
   original = hundred_sessions()
-  var rebuilt = Survey<Int>.new()
-  rebuilt.observe_summary(100, original.counts())
+  var summarized = Survey<Int>.new()
+  summarized.observe_summary(100, original.counts())
 
   level = each(Level.all)
-  expect rebuilt.chance_of_new_range(level) == original.chance_of_new_range(level)
-  expect rebuilt.chance_per_observation_range(level) == original.chance_per_observation_range(level)
-  expect rebuilt.unseen_range(level) == original.unseen_range(level)
-  expect rebuilt.richness_range(level) == original.richness_range(level)
-  expect rebuilt.expected_gain_range(100, level) == original.expected_gain_range(100, level)
+  expect summarized.chance_of_new_range(level) == original.chance_of_new_range(level)
+  expect summarized.chance_per_observation_range(level)
+    == original.chance_per_observation_range(level)
+  expect summarized.unseen_range(level) == original.unseen_range(level)
+  expect summarized.richness_range(level) == original.richness_range(level)
+  expect summarized.expected_gain_range(100, level) == original.expected_gain_range(100, level)
 }

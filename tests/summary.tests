@@ -1,15 +1,12 @@
 import unseen { StopRule, Survey }
+import ./surveys { hundred_sessions }
 
 test "a summary carries on a survey of sessions" {
-  var original = Survey<Int>.new(), rebuilt = Survey<Int>.new()
-  common = List.filled_by(9, kind => kind)
-  for session in 0..100 {
-    original.observe_session(if session < 20 { common + [100 + session] } else { common })
-  }
-
-  rebuilt.observe_summary(100, original.counts())
-  expect rebuilt.counts().keys() == original.counts().keys()
-  for survey in [original, rebuilt] {
+  original = hundred_sessions()
+  var summarized = Survey<Int>.new()
+  summarized.observe_summary(100, original.counts())
+  expect summarized.counts().keys() == original.counts().keys()
+  for survey in [original, summarized] {
     expect survey.samples == 100 and survey.observations() == 920 and survey.kinds() == 29
     expect survey.chance_of_new() == 0.2 and survey.richness().is_near(217.1, 1e-12)
     expect survey.advice(StopRule { min_samples: 60, threshold: 0.05 }) == :keep_going

@@ -1,6 +1,19 @@
 // Surveys and helpers that several files of tests share.
 import unseen { Range, Survey }
 
+// A survey of single observations, with one kind for each of these counts.
+pub fn observed_singly(counts: [Int]) -> Survey<Int> {
+  var survey = Survey<Int>.new()
+  for kind, count in counts { survey.observe(kind, count) }
+  survey
+}
+
+pub fn sessions_of<Kind: Key + Copy + Owned>(sessions: [List<Kind>]) -> Survey<Kind> {
+  var survey = Survey<Kind>.new()
+  for session in sessions { survey.observe_session(session) }
+  survey
+}
+
 // A survey of this many sessions, in which `once` kinds were seen once and `twice` kinds twice.
 pub fn with_rare_kinds(once: Size, twice: Size, sessions: Int) -> Survey<Int> {
   var counts = Map<Int, Int>(), survey = Survey<Int>.new()
@@ -13,15 +26,17 @@ pub fn with_rare_kinds(once: Size, twice: Size, sessions: Int) -> Survey<Int> {
 }
 
 // A hundred single observations, whose chance of a new kind is 0.04.
-pub fn mostly_one_kind() -> Survey<Int> {
-  var survey = Survey<Int>.new()
-  for kind, count in [94, 2, 1, 1, 1, 1] { survey.observe(kind, count) }
-  survey
-}
+pub fn mostly_one_kind() -> Survey<Int> { observed_singly([94, 2, 1, 1, 1, 1]) }
 
-pub fn rounded(range: Range?, places: Int) -> Text {
-  ends = range else return "no range"
-  "{ends.low.to_fixed(places)} to {ends.high.to_fixed(places)}"
+// They all have the same nine kinds, and twenty have one of their own too.
+pub fn hundred_sessions() -> Survey<Int> {
+  var survey = Survey<Int>.new()
+  common = List.filled_by(9, kind => kind)
+  for session in 0..100 {
+    survey.observe_session(if session < 20 { common + [100 + session] } else { common })
+  }
+
+  survey
 }
 
 pub fn sixteen_birds() -> Survey<Text> {
@@ -30,4 +45,9 @@ pub fn sixteen_birds() -> Survey<Text> {
   for bird in ["robin", "jay"] { birds.observe(bird, 2) }
   for bird in ["owl", "kite", "rook", "swift"] { birds.observe(bird) }
   birds
+}
+
+pub fn rounded(range: Range?, places: Int) -> Text {
+  ends = range else return "no range"
+  "{ends.low.to_fixed(places)} to {ends.high.to_fixed(places)}"
 }
