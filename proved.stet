@@ -4,9 +4,8 @@ import ./ranges
 import ./unseen { Advice, CountAboveSessions, KeptAndDropped, Level, Problem, StopRule, Survey }
 
 // A rebuilt survey can stand in for its original, since the two start alike (`rebuild_from_own`),
-// surveys that are alike give the same answers (`answers_agree`, `ranges_agree`), and each call
-// treats them the same and leaves them alike (`outcomes_agree`, `combining_agrees`,
-// `combining_all_agrees`). A new call or answer needs adding to those.
+// surveys that are alike give the same answers (`answers_agree`), and each call treats them the
+// same and leaves them alike (`calls_agree`).
 spec fn are_alike<Kind: Key + Copy + Owned>(a: Survey<Kind>, b: Survey<Kind>) -> Bool {
   a.sort == b.sort
     and a.samples == b.samples
@@ -19,9 +18,7 @@ fn rebuild_from_own<Kind: Key + Copy + Owned>(original: Survey<Kind>) -> Survey<
   claim succeeds and are_alike(result, original)
 
   saved = original.counts()
-  prove every kind, count in saved { count == original.count(kind) }
-  prove every _, count in saved { 1 <= count <= original.samples }
-  prove present_in(saved.entry_list()) == saved.keys()
+  proof own_counts_are_accepted(original)
   Survey<Kind>.rebuild(original.sort, saved, original.samples, original.observations())
 }
 
@@ -32,9 +29,7 @@ fn rebuild_by_hand<Kind: Key + Copy + Owned>(original: Survey<Kind>) -> Survey<K
   saved = original.counts()
   var survey = Survey<Kind>.new()
   if original.sort == :sessions {
-    prove every kind, count in saved { count == original.count(kind) }
-    prove every _, count in saved { 1 <= count <= original.samples }
-    prove present_in(saved.entry_list()) == saved.keys()
+    proof own_counts_are_accepted(original)
     survey.observe_summary(original.samples, saved)
   } else {
     for kind, count in saved {
@@ -54,12 +49,26 @@ fn rebuild_by_hand<Kind: Key + Copy + Owned>(original: Survey<Kind>) -> Survey<K
   survey
 }
 
+// A rebuild and a summary both refuse a count that's negative or above the samples, and leave out
+// one that's 0. A survey's own counts have none of those.
+proof fn own_counts_are_accepted<Kind: Key + Copy + Owned>(survey: Survey<Kind>) {
+  spec saved = survey.counts()
+
+  claim every _, count in saved { 1 <= count <= survey.samples }
+  claim present_in(saved.entry_list()) == saved.keys()
+
+  // Survey's limit on counts goes by kind, and this carries it over to the Map's entries.
+  prove every kind, count in saved { count == survey.count(kind) }
+}
+
+// Every answer that `are_alike` doesn't compare itself. A new answer needs a line here.
 fn answers_agree<Kind: Key + Copy + Owned>(
   a: Survey<Kind>,
   b: Survey<Kind>,
   times: Int,
   more: Int,
   rule: StopRule,
+  level: Level,
 ) -> Bool {
   require more >= 0
 
@@ -76,26 +85,24 @@ fn answers_agree<Kind: Key + Copy + Owned>(
     and a.richness() == b.richness()
     and a.expected_gain(more) == b.expected_gain(more)
     and a.advice(rule) == b.advice(rule)
-}
-
-fn ranges_agree<Kind: Key + Copy + Owned>(
-  a: Survey<Kind>,
-  b: Survey<Kind>,
-  more: Int,
-  rule: StopRule,
-  level: Level,
-) -> Bool {
-  require more >= 0
-
-  claim if are_alike(a, b) { result }
-
-  proof tallies_agree(a, b)
-  a.chance_of_new_range(level) == b.chance_of_new_range(level)
+    and a.chance_of_new_range(level) == b.chance_of_new_range(level)
     and a.chance_per_observation_range(level) == b.chance_per_observation_range(level)
     and a.unseen_range(level) == b.unseen_range(level)
     and a.richness_range(level) == b.richness_range(level)
     and a.expected_gain_range(more, level) == b.expected_gain_range(more, level)
     and a.cautious_advice(rule, level) == b.cautious_advice(rule, level)
+}
+
+proof fn entries_agree<Kind: Key + Copy + Owned>(a: Survey<Kind>, b: Survey<Kind>) {
+  claim if are_alike(a, b) { a.counts().entry_list() == b.counts().entry_list() }
+
+  if are_alike(a, b) {
+    prove every at, kind in a.counts().keys() {
+      a.counts().values()[at] == a.count(kind) and b.counts().values()[at] == b.count(kind)
+    }
+
+    prove a.counts().values() == b.counts().values()
+  }
 }
 
 proof fn tallies_agree<Kind: Key + Copy + Owned>(a: Survey<Kind>, b: Survey<Kind>) {
@@ -104,14 +111,75 @@ proof fn tallies_agree<Kind: Key + Copy + Owned>(a: Survey<Kind>, b: Survey<Kind
   }
 
   if are_alike(a, b) {
-    prove every at, kind in a.counts().keys() {
-      a.counts().values()[at] == a.count(kind) and b.counts().values()[at] == b.count(kind)
-    }
-
+    entries_agree(a, b)
     prove a.counts().values() == b.counts().values()
     prove every times: Int { a.kinds_seen(times) == b.kinds_seen(times) }
     same_members_sorted(a.tally(), b.tally(), (x, y) => x.times < y.times)
   }
+}
+
+// Every call that changes a survey. A new one needs a case here, and check then asks for its arms.
+type Call<Kind: Key + Copy + Owned> =
+  | observe(Kind, Int)
+  | observe_session(List<Kind>)
+  | observe_summary(Int, Map<Kind, Int>)
+  | merge
+  | combine(Kind, Kind)
+  | combine_all(Map<Kind, Kind>)
+
+// Each type that those calls can fail with.
+type Refusal = problem(Problem) | count_above_sessions | kept_and_dropped
+
+// Makes the call, and returns why it was refused, if it was. Only a merge uses `other`.
+fn attempt<Kind: Key + Copy + Owned>(
+  edit survey: Survey<Kind>,
+  call: Call<Kind>,
+  other: Survey<Kind>,
+) -> Refusal? {
+  {
+    match call {
+      :observe(kind, times) => survey.observe(kind, times)
+      :observe_session(kinds) => survey.observe_session(kinds)
+      :observe_summary(sessions, tallied) => survey.observe_summary(sessions, tallied)
+      :merge => survey.merge(other)
+      :combine(drop, keep) => survey.combine(drop, keep)
+      :combine_all(pairs) => survey.combine_all(pairs)
+    }
+  } catch failure {
+    return match failure {
+      Problem(problem) => :problem(problem)
+      CountAboveSessions(_) => :count_above_sessions
+      KeptAndDropped(_) => :kept_and_dropped
+    }
+  }
+
+  none
+}
+
+// A merge brings `into_a` and `into_b`, so this covers a rebuilt survey on either side of one.
+fn calls_agree<Kind: Key + Copy + Owned>(
+  edit a: Survey<Kind>,
+  edit b: Survey<Kind>,
+  call: Call<Kind>,
+  into_a: Survey<Kind>,
+  into_b: Survey<Kind>,
+) -> Bool {
+  claim if are_alike(old a, old b) and are_alike(into_a, into_b) { result and are_alike(a, b) }
+
+  // The calls that add samples say their order by the kinds that arrive.
+  spec arrivals = match call {
+    :observe(kind, times) => if times > 0 { [kind] } else { [] }
+    :observe_session(kinds) => Set.of(kinds).keys()
+    :observe_summary(_, tallied) => present_in(tallied.entry_list())
+    :merge => into_a.counts().keys()
+    :combine(_, _) | :combine_all(_) => []
+  }
+
+  proof orders_agree(a.counts(), b.counts(), arrivals)
+
+  // `combine_all` says its counts by the Map's entries.
+  proof entries_agree(a, b)
+  attempt(edit a, call, into_a) == attempt(edit b, call, into_b)
 }
 
 proof fn orders_agree<Kind: Key + Copy + Owned>(
@@ -124,96 +192,6 @@ proof fn orders_agree<Kind: Key + Copy + Owned>(
   if a.keys() == b.keys() {
     filter_same(arrivals, kind => not a.has(kind), kind => not b.has(kind))
   }
-}
-
-type Call<Kind: Key + Copy + Owned> =
-  | observe(Kind, Int)
-  | session(List<Kind>)
-  | summary(Int, Map<Kind, Int>)
-  | merge
-
-fn outcome<Kind: Key + Copy + Owned>(
-  edit survey: Survey<Kind>,
-  call: Call<Kind>,
-  other: Survey<Kind>,
-) -> Problem? {
-  {
-    match call {
-      :observe(kind, times) => survey.observe(kind, times)
-      :session(kinds) => survey.observe_session(kinds)
-      :summary(sessions, tallied) => survey.observe_summary(sessions, tallied)
-      :merge => survey.merge(other)
-    }
-  } catch problem {
-    return problem
-  }
-
-  none
-}
-
-// A merge brings `into_a` and `into_b`, so this covers a rebuilt survey on either side of one.
-fn outcomes_agree<Kind: Key + Copy + Owned>(
-  edit a: Survey<Kind>,
-  edit b: Survey<Kind>,
-  call: Call<Kind>,
-  into_a: Survey<Kind>,
-  into_b: Survey<Kind>,
-) -> Bool {
-  claim if are_alike(old a, old b) and are_alike(into_a, into_b) { result and are_alike(a, b) }
-
-  spec arrivals = match call {
-    :observe(kind, times) => if times > 0 { [kind] } else { [] }
-    :session(kinds) => Set.of(kinds).keys()
-    :summary(_, tallied) => present_in(tallied.entry_list())
-    :merge => into_a.counts().keys()
-  }
-
-  proof orders_agree(a.counts(), b.counts(), arrivals)
-  outcome(edit a, call, into_a) == outcome(edit b, call, into_b)
-}
-
-fn is_refused<Kind: Key + Copy + Owned>(edit survey: Survey<Kind>, drop: Kind, keep: Kind) -> Bool {
-  survey.combine(drop, keep) catch _ { return true }
-  false
-}
-
-fn combining_agrees<Kind: Key + Copy + Owned>(
-  edit a: Survey<Kind>,
-  edit b: Survey<Kind>,
-  drop: Kind,
-  keep: Kind,
-) -> Bool {
-  claim if are_alike(old a, old b) { result and are_alike(a, b) }
-
-  is_refused(edit a, drop, keep) == is_refused(edit b, drop, keep)
-}
-
-type Refusal = kept_and_dropped | count_above_sessions
-
-fn refusal_of_all<Kind: Key + Copy + Owned>(
-  edit survey: Survey<Kind>,
-  pairs: Map<Kind, Kind>,
-) -> Refusal? {
-  survey.combine_all(pairs) catch problem {
-    return match problem {
-      KeptAndDropped(_) => :kept_and_dropped
-      CountAboveSessions(_) => :count_above_sessions
-    }
-  }
-
-  none
-}
-
-fn combining_all_agrees<Kind: Key + Copy + Owned>(
-  edit a: Survey<Kind>,
-  edit b: Survey<Kind>,
-  pairs: Map<Kind, Kind>,
-) -> Bool {
-  claim if are_alike(old a, old b) { result and are_alike(a, b) }
-
-  proof tallies_agree(a, b)
-  prove if are_alike(a, b) { a.counts().entry_list() == b.counts().entry_list() }
-  refusal_of_all(edit a, pairs) == refusal_of_all(edit b, pairs)
 }
 
 // Asking to be surer never makes anyone stop sooner.
@@ -253,11 +231,8 @@ fn use_all<Kind: Key + Copy + Owned>(kind: Kind, session: [Kind], rule: StopRule
 
   _ = rebuild_by_hand(survey)
   var rebuilt = rebuild_from_own(survey)
-  _ = answers_agree(rebuilt, survey, 1, 1, rule)
-  _ = ranges_agree(rebuilt, survey, 1, rule, :percent_95)
-  _ = outcomes_agree(edit rebuilt, edit survey, :merge, Survey<Kind>.new(), Survey<Kind>.new())
-  _ = combining_agrees(edit rebuilt, edit survey, kind, kind)
-  _ = combining_all_agrees(edit rebuilt, edit survey, Map())
+  _ = answers_agree(rebuilt, survey, 1, 1, rule, :percent_95)
+  _ = calls_agree(edit rebuilt, edit survey, :merge, Survey<Kind>.new(), Survey<Kind>.new())
   survey.advice(rule)
 }
 
