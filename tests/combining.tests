@@ -1,5 +1,6 @@
 import unseen { CountAboveSessions, KeptAndDropped, Row, StopRule, Survey }
-import ./surveys { rounded, sessions_of, sixteen_birds }
+import ./steps { Moth, Step, survey_after }
+import ./surveys { expect_same_answers, rounded, sessions_of, sixteen_birds }
 
 fn listed(survey: Survey<Text>) -> Text {
   survey.counts().map((kind, count) => "{kind} {count}").join(", ")
@@ -213,4 +214,30 @@ test "many pairs can add up to the largest Int" {
   for bird in ["owl", "jay"] { birds.observe(bird) }
   birds.combine_all(Map.of_pairs([("wren", "jay"), ("owl", "jay")]))
   expect birds.kinds() == 1 and birds.count("jay") == Int.max_value()
+}
+
+// Returns false at the first pair that's refused.
+fn combine_one_at_a_time(edit survey: Survey<Moth>, pairs: [MapEntry<Moth, Moth>]) -> Bool {
+  for pair in pairs {
+    survey.combine(pair.key, pair.value) catch _ { return false }
+  }
+
+  true
+}
+
+// A drawn table usually keeps a kind that it drops, so this leaves those pairs out.
+test "many pairs give what one at a time would, in either order" (
+  steps: List<Step>,
+  drawn: Map<Moth, Moth>,
+) {
+  var at_once = survey_after(steps)
+  var in_turn = copy at_once
+
+  pairs = drawn.filter((_, keep) => (drawn.get(keep) else keep) == keep)
+  if combine_one_at_a_time(edit in_turn, each(pairs.entry_list(), pairs.entry_list().reversed())) {
+    at_once.combine_all(pairs)
+    expect_same_answers(at_once, in_turn)
+  } else {
+    expect at_once.combine_all(pairs) fails CountAboveSessions {}
+  }
 }

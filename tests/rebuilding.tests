@@ -1,4 +1,36 @@
 import unseen { DamagedSurvey, Sort, StopRule, Survey }
+import ./steps { Moth, Step, survey_after }
+import ./surveys { expect_same_answers }
+
+// Some programs rebuild a survey by recording its counts again.
+fn rebuild_by_hand(sort: Sort?, counts: Map<Moth, Int>, samples: Int) -> Survey<Moth> {
+  var survey = Survey<Moth>.new()
+  if sort == :sessions {
+    survey.observe_summary(samples, counts)
+  } else {
+    for kind, count in counts { survey.observe(kind, count) }
+  }
+
+  survey
+}
+
+test "a rebuilt survey answers as the original does, then and later" (
+  today: List<Step>,
+  tomorrow: List<Step>,
+) {
+  var original = survey_after(today)
+  (sort, counts, samples) = (original.sort, original.counts(), original.samples)
+  var rebuilt = Survey<Moth>.rebuild(sort, counts, samples, original.observations())
+  var by_hand = rebuild_by_hand(sort, counts, samples)
+  expect_same_answers(rebuilt, original)
+  expect_same_answers(by_hand, original)
+  for step in tomorrow {
+    refusal = step.attempt(edit original)
+    expect step.attempt(edit rebuilt) == refusal and step.attempt(edit by_hand) == refusal
+    expect_same_answers(rebuilt, original)
+    expect_same_answers(by_hand, original)
+  }
+}
 
 // What a user stores.
 data Stored { sort: Sort?, counts: Map<Text, Int>, samples: Int, observations: Int }

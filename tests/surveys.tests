@@ -1,5 +1,5 @@
 // Surveys and helpers that several files of tests share.
-import unseen { Range, Survey }
+import unseen { Level, Range, StopRule, Survey }
 
 // A survey of single observations, with one kind for each of these counts.
 pub fn observed_singly(counts: [Int]) -> Survey<Int> {
@@ -50,4 +50,21 @@ pub fn sixteen_birds() -> Survey<Text> {
 pub fn rounded(range: Range?, places: Int) -> Text {
   ends = range else return "no range"
   "{ends.low.to_fixed(places)} to {ends.high.to_fixed(places)}"
+}
+
+pub fn expect_same_answers<Kind: Key + Copy + Owned>(a: Survey<Kind>, b: Survey<Kind>) {
+  rule = StopRule { min_samples: 3, threshold: 0.3 }
+  expect a.sort == b.sort and a.samples == b.samples and a.observations() == b.observations()
+  expect a.counts().entry_list() == b.counts().entry_list() and a.tally() == b.tally()
+  expect a.chance_of_new() == b.chance_of_new() and a.advice(rule) == b.advice(rule)
+  expect a.chance_per_observation() == b.chance_per_observation()
+  expect a.richness() == b.richness() and a.expected_gain(10) == b.expected_gain(10)
+  for level in Level.all {
+    expect a.chance_of_new_range(level) == b.chance_of_new_range(level)
+    expect a.chance_per_observation_range(level) == b.chance_per_observation_range(level)
+    expect a.unseen_range(level) == b.unseen_range(level)
+    expect a.richness_range(level) == b.richness_range(level)
+    expect a.expected_gain_range(10, level) == b.expected_gain_range(10, level)
+    expect a.cautious_advice(rule, level) == b.cautious_advice(rule, level)
+  }
 }
