@@ -1,4 +1,8 @@
 // Estimates how many kinds remain undiscovered, from how many have been seen once, twice and more.
+//
+// The four types of refusal come first, and a call that fails with one changes nothing. Then come
+// Survey, the calls that add samples, combining, rebuilding, and last the answers: the counts, the
+// estimates, their ranges and the advice.
 
 pub module
 
@@ -10,7 +14,7 @@ import ./counts {
 import ./estimates
 import ./ranges
 
-// Why a call was refused. The survey is then as it was before.
+// Why `observe`, `observe_session`, `observe_summary` or `merge` was refused.
 pub type Problem = negative_count | too_many | count_above_sessions | mixed_sorts
 
 Problem is Shown {
@@ -22,6 +26,31 @@ Problem is Shown {
       :mixed_sorts => "a survey can't hold both single observations and sessions"
     }
   }
+}
+
+// Why `combine` or `combine_all` was refused. The kinds must have shared a session, in which one
+// kind can count only once, and the survey doesn't know how many they shared. No survey may hold
+// such a count, since `rebuild` would take it for damage.
+pub data CountAboveSessions {}
+
+CountAboveSessions is Shown {
+  fn text(self) -> Text {
+    "a combined count can't be above the survey's number of sessions"
+  }
+}
+
+// Why `combine_all` was refused. The result would depend on the order of the pairs.
+pub data KeptAndDropped {}
+
+KeptAndDropped is Shown {
+  fn text(self) -> Text { "a kind can't be kept by one pair and dropped by another" }
+}
+
+// Why `rebuild` was refused. No survey has those numbers, so some were lost or changed.
+pub data DamagedSurvey {}
+
+DamagedSurvey is Shown {
+  fn text(self) -> Text { "no survey has this sort, these counts and these totals" }
 }
 
 // What a survey's samples are. Nothing says how many single observations a session is worth, so
@@ -50,49 +79,6 @@ pub fn Survey.new() -> Survey<Kind> {
   claim every kind: Kind { result.count(kind) == 0 }
 
   Survey { seen: Counts.new(), samples: 0, sort: none }
-}
-
-// Why `rebuild` was refused. No survey has those numbers, so some were lost or changed.
-pub data DamagedSurvey {}
-
-DamagedSurvey is Shown {
-  fn text(self) -> Text { "no survey has this sort, these counts and these totals" }
-}
-
-// Makes a survey again from its `sort`, its `counts()` in their order, its `samples` and its
-// `observations()`. A kind with a count of 0 isn't seen. Damaged numbers that still agree with each
-// other go unnoticed.
-pub fn Survey.rebuild(
-  sort: Sort?,
-  counts: Map<Kind, Int>,
-  samples: Int,
-  observations: Int,
-) -> Survey<Kind> fails DamagedSurvey {
-  claim succeeds
-    == (samples >= 0
-      and observations >= 0
-      and (every _, count in counts { 0 <= count <= samples })
-      and counts.values().sum() == observations
-      and (sort != :single_observations or samples == observations)
-      and (sort is none) == (samples == 0))
-
-  claim if succeeds {
-    result.sort == sort and result.samples == samples and result.observations() == observations
-  }
-
-  claim if succeeds {
-    every kind: Kind { result.count(kind) == (counts.get(kind) else 0) }
-  }
-
-  claim if succeeds { result.counts().keys() == present_in(counts.entry_list()) }
-
-  if samples < 0 or (sort is none) != (samples == 0) { fail DamagedSurvey {} }
-  if sort != :sessions and samples != observations { fail DamagedSurvey {} }
-  if counts.any((_, count) => count < 0 or count > samples) { fail DamagedSurvey {} }
-
-  seen = Counts<Kind>.from_map(counts) else fail DamagedSurvey {}
-  if seen.total != observations { fail DamagedSurvey {} }
-  Survey { seen, samples, sort }
 }
 
 // Records a kind that was observed singly. Each of the `times` is a sample of its own.
@@ -245,15 +231,10 @@ pub fn Survey.merge(edit self, other: Survey<Kind>) fails Problem {
   @sort = other.sort else @sort
 }
 
-// Why `combine` or `combine_all` was refused. The kinds must have shared a session, in which one
-// kind can count only once, and the survey doesn't know how many they shared. No survey may hold
-// such a count, since `rebuild` would take it for damage.
-pub data CountAboveSessions {}
+fn Survey.would_mix(self, sort: Sort) -> Bool { @sort is some(held) and held != sort }
 
-CountAboveSessions is Shown {
-  fn text(self) -> Text {
-    "a combined count can't be above the survey's number of sessions"
-  }
+fn Survey.has_room(self, samples: Int, observations: Int) -> Bool {
+  @samples.checked_add(samples) is not none and @seen.total.checked_add(observations) is not none
 }
 
 // Makes two kinds one. `keep` gets the sum of their counts and the earlier of their places, and
@@ -283,13 +264,6 @@ pub fn Survey.combine(edit self, drop: Kind, keep: Kind) fails CountAboveSession
   proof counts.one_pair_moves_one_count(@seen, drop, keep)
   proof counts.one_pair_takes_earlier_place(@counts().keys(), drop, keep)
   @seen = @seen.combined(:one(drop, keep))
-}
-
-// Why `combine_all` was refused. The result would depend on the order of the pairs.
-pub data KeptAndDropped {}
-
-KeptAndDropped is Shown {
-  fn text(self) -> Text { "a kind can't be kept by one pair and dropped by another" }
 }
 
 // Does what `combine` would for each pair, in one pass over the kinds. `pairs` maps each kind to
@@ -331,21 +305,53 @@ pub fn Survey.combine_all(edit self, pairs: Map<Kind, Kind>)
 
   proof counts.unnamed_kinds_keep_counts(@seen, pairs)
   combined = @seen.combined(:many(pairs))
+
+  // The test below goes by the Map's entries, but the claims go by kind. These connect the two.
   prove every kind, count in combined.by_kind { count == combined.of(kind) }
   prove every kind, count in combined.by_kind {
     count == count_combined(before, :many(pairs), kind)
   }
 
+  // The total of single observations is their samples, so this shows that they're never refused.
   prove every _, count in combined.by_kind { count <= combined.total }
-
   if combined.by_kind.any((_, count) => count > @samples) { fail CountAboveSessions {} }
   @seen = combined
 }
 
-fn Survey.would_mix(self, sort: Sort) -> Bool { @sort is some(held) and held != sort }
+// Makes a survey again from its `sort`, its `counts()` in their order, its `samples` and its
+// `observations()`. A kind with a count of 0 isn't seen. Damaged numbers that still agree with each
+// other go unnoticed.
+pub fn Survey.rebuild(
+  sort: Sort?,
+  counts: Map<Kind, Int>,
+  samples: Int,
+  observations: Int,
+) -> Survey<Kind> fails DamagedSurvey {
+  claim succeeds
+    == (samples >= 0
+      and observations >= 0
+      and (every _, count in counts { 0 <= count <= samples })
+      and counts.values().sum() == observations
+      and (sort != :single_observations or samples == observations)
+      and (sort is none) == (samples == 0))
 
-fn Survey.has_room(self, samples: Int, observations: Int) -> Bool {
-  @samples.checked_add(samples) is not none and @seen.total.checked_add(observations) is not none
+  claim if succeeds {
+    result.sort == sort and result.samples == samples and result.observations() == observations
+  }
+
+  claim if succeeds {
+    every kind: Kind { result.count(kind) == (counts.get(kind) else 0) }
+  }
+
+  claim if succeeds { result.counts().keys() == present_in(counts.entry_list()) }
+
+  if samples < 0 or (sort is none) != (samples == 0) { fail DamagedSurvey {} }
+  if sort != :sessions and samples != observations { fail DamagedSurvey {} }
+  if counts.any((_, count) => count < 0 or count > samples) { fail DamagedSurvey {} }
+
+  seen = Counts<Kind>.from_map(counts) else fail DamagedSurvey {}
+  if seen.total != observations { fail DamagedSurvey {} }
+  Survey { seen, samples, sort }
 }
 
 // The number of different kinds that have been seen.
@@ -444,8 +450,9 @@ pub fn Survey.richness(self) -> F64 {
 }
 
 // How many new kinds this many more samples are expected to find. It levels off at `unseen`, so it
-// runs low beyond about as many samples again as the survey has. It's none until there are two
-// samples, since one says nothing about how often kinds repeat.
+// runs low beyond about as many samples again as the survey has. For single observations, it's at
+// most `more_samples`. It's none until there are two samples, since one says nothing about how
+// often kinds repeat.
 pub fn Survey.expected_gain(self, more_samples: Int) -> F64? {
   require more_samples >= 0
 
@@ -503,7 +510,8 @@ pub fn Survey.richness_range(self, level: Level) -> Range? {
 }
 
 // The range around `expected_gain`, or none while `unseen` is 0. It's for the average gain, so what
-// is really found often lies outside it, especially for a small effort.
+// is really found often lies outside it, especially for a small effort. For single observations,
+// neither end is above `more_samples`.
 pub fn Survey.expected_gain_range(self, more_samples: Int, level: Level) -> Range? {
   require more_samples >= 0
 
