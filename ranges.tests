@@ -1,4 +1,5 @@
-// Tries more kinds than a test could put in a survey.
+// Tries more kinds than a test could put in a survey. That takes the private names of ranges.stet,
+// so this file sits beside it. The tests of a survey's ranges are in tests/ranges.tests.
 
 const most_kinds = (1 << 32) - 1
 

@@ -25,6 +25,12 @@ pub fn with_rare_kinds(once: Size, twice: Size, sessions: Int) -> Survey<Int> {
   survey
 }
 
+pub fn sessions_with_a_starling(sessions: Int) -> Survey<Text> {
+  var birds = Survey<Text>.new()
+  birds.observe_summary(sessions, Map.of_pairs([("starling", sessions)]))
+  birds
+}
+
 // A hundred single observations, whose chance of a new kind is 0.04.
 pub fn mostly_one_kind() -> Survey<Int> { observed_singly([94, 2, 1, 1, 1, 1]) }
 
