@@ -1,8 +1,19 @@
 # unseen
 
-A Stet package that tells you when to stop looking. Feed it the kinds that you observe, such as crash types or species. From how many were seen once, twice and more, it estimates the chance that the next sample is new, how many kinds there are in all, and what more effort would find. It can also say how sure each estimate is.
+This Stet package tells you when to stop looking. Feed it the kinds that you observe, such as crash types or species. From how many were seen once, twice and more, it estimates the chance that the next sample is new, how many kinds there are in all, and what more effort would find. It can also say how sure each estimate is.
 
-Add it to your project with `stet add PATH/TO/THIS/FOLDER field/unseen`, and then:
+Its counting and its rule for stopping are proved, while the accuracy of its estimates is only tested. [What's proved](#whats-proved) says more.
+
+## Getting started
+Make a program, unless you have one, and add this package to it:
+
+```sh
+stet new birds tool empty
+cd birds
+stet add PATH/TO/THIS/FOLDER field/unseen
+```
+
+Put this in src/main.stet. It records 16 sightings, and asks whether to stop.
 
 ```stet
 import field/unseen { StopRule, Survey }
@@ -14,10 +25,10 @@ fn main() {
     birds.observe(bird)
   }
 
-  Console.print("{birds.kinds()} seen, of an estimated {birds.richness()}")  // 7 and 10.75
-  Console.print("the next is new with a chance of {birds.chance_of_new()}")  // 0.25
+  Console.print("{birds.kinds()} seen, of an estimated {birds.richness()}")
+  Console.print("the next is new with a chance of {birds.chance_of_new()}")
   if birds.expected_gain(16) is some(gain) {
-    Console.print("16 more should find {gain.to_fixed(1)} new kinds")  // 2.4
+    Console.print("16 more should find {gain.to_fixed(1)} new kinds")
   }
 
   match birds.advice(StopRule { min_samples: 60, threshold: 0.05 }) {
@@ -28,7 +39,16 @@ fn main() {
 }
 ```
 
-[demo/main.stet](demo/main.stet) is a longer program, in which two testers record fuzzing sessions and merge their results.
+Then `stet run` prints:
+
+```text
+7 seen, of an estimated 10.75
+the next is new with a chance of 0.25
+16 more should find 2.4 new kinds
+too early to say
+```
+
+[demo/main.stet](demo/main.stet) is a longer program, in which two testers record fuzzing sessions and merge their results. Run it from this folder with `stet run demo/main.stet`.
 
 ## Calls
 A kind is any type that can be a Map's key and owns its data, such as a Text, an Int, a variant or a record. A **sample** is one unit of effort: a single observation, or a whole session. A survey holds just one of those two **sorts**, since nothing says how many single observations a session is worth. Its first sample settles which, even if that's an empty session or comes from a merge.
@@ -55,7 +75,9 @@ A kind is any type that can be a Map's key and owns its data, such as a Text, an
 | `richness_range(level)`, `unseen_range(level)`, `expected_gain_range(more_samples, level)` | A `Range` around each of those. It's none while `unseen()` is 0, since a range of no width would claim certainty. |
 | `cautious_advice(rule, level)` | The same as `advice`, except that `:stop` becomes `:not_sure_yet` unless the high end of `chance_of_new_range` is below `threshold` too. |
 
-The first four can fail with a `Problem`, and then change nothing. If a call has several, it gives the first of these:
+In the order of discovery, the kinds already seen keep their places. New ones follow, in the order that the session, the summary or the other survey first had them.
+
+`observe`, `observe_session`, `observe_summary` and `merge` can fail with a `Problem`, and then change nothing. If a call has several problems, it gives the first of these:
 
 | Problem | When |
 |-|-|
@@ -121,8 +143,9 @@ fn main() {
 - The kept kind gets the sum of the two counts, and the earlier of their places in the order of discovery. If it hadn't been seen, that just renames the dropped kind.
 - Nothing changes if the dropped kind hasn't been seen, or if the two are the same.
 - The samples, the observations and the sort stay as they were.
+- The richness can rise as well as fall, since combining may leave fewer kinds that were seen twice.
 - The dropped name is forgotten. If it arrives again, by any call, it's a new kind.
-- It takes time in proportion to the number of kinds, and holds a second copy of the counts while it runs. So for many pairs, use `combine_all`.
+- It takes time in proportion to the number of kinds, and holds a second copy of the counts while it runs. So for many pairs, use `combine_all`. A `combine` that's refused, or changes nothing, takes constant time.
 
 A survey doesn't know which sessions two kinds shared, so **a session that had both is counted twice.** That makes the kind look better known than it is, which can advise stopping too soon. If the sum would be above the number of sessions, the call fails with `CountAboveSessions` and changes nothing, since such a survey couldn't be rebuilt. It never fails for single observations. If you know how many sessions had either kind, put that count in a summary for a new survey instead.
 
@@ -191,11 +214,12 @@ With n samples, f1 kinds seen once and f2 seen twice:
 | Unseen kinds, f0 (Chao1, or Chao2 for sessions) | (n − 1)/n × f1² / (2 f2), or (n − 1)/n × f1 (f1 − 1) / 2 if f2 is 0 |
 | Gain from m more samples (Chao and others, 2014) | f0 × (1 − (1 − f1 / (n f0 + f1))^m), or 0 if f0 is 0 |
 
-- They suppose that samples are independent, of about equal effort, and from a population that isn't changing. So keep a survey's sessions similar. A fuzzer that learns as it goes may find more than they predict.
+- They suppose that samples are independent, of about equal effort, and from a population that isn't changing. So keep a survey's sessions similar. A fuzzer that learns as it goes may find more than they predict. Samples that break those assumptions, such as a log that's sorted by kind, can make even the cautious advice stop too soon.
 - Richness tends to be low, since very rare kinds leave no trace. It isn't a guaranteed bound, and by chance it can be too high.
-- The gain levels off at `unseen()`, so it runs low beyond about twice your effort so far. With one kind seen once and none twice, both are 0 although the chance of a new kind isn't.
-- The chance is 0 whenever no kind has been seen just once, which easily happens early. So make `min_samples` at least 3 / `threshold`.
-- Stopping at the first `:stop` favors a chance that happens to be low. The true chance is then often above the threshold, and sometimes twice it, so leave a margin or use `cautious_advice`. In simulated surveys with a threshold of 0.05, the true chance was still above it after about half of the plain stops, and about 2% of the cautious ones at 95%.
+- The gain levels off at `unseen()`, so it runs low once the extra samples are more than about as many as you already have. After 300 samples, that's beyond about 300 more, or 600 in all.
+- `unseen()` is above 0 exactly when there are at least two samples, a kind seen once, and another seen once or twice. So with one kind seen once and none twice, it and the gain are 0 although the chance of a new kind isn't.
+- The chance is 0 whenever no kind has been seen just once, which easily happens early. So make `min_samples` at least 3 / `threshold`. Enough sessions that find nothing at all advise stopping too, so check that your sampling works.
+- Stopping at the first `:stop` favors a chance that happens to be low. The true chance is then often above the threshold, and sometimes twice it, so leave a margin or use `cautious_advice`. In simulated surveys with a threshold of 0.05, the true chance was still above it after about half of the plain stops, and about 2% of the cautious ones at 95%. But if you ask after every sample, a level of 95% doesn't limit such stops to 5%.
 
 For the ranges, S kinds have been seen, and A is (n − 1)/n. At the four levels, z is 1.281552, 1.644854, 1.959964 and 2.575829. L and H are f1 + z²/2 minus and plus z √(f1 + 2 f2 + z²/4), with L at least 0.
 
@@ -206,43 +230,36 @@ For the ranges, S kinds have been seen, and A is (n − 1)/n. At the four levels
 | Richness | S plus each of those ends. |
 | Gain | The gain with L for f1 and f0 / C for f0, to the gain with H and f0 × C. |
 
+The richness range starts above the kinds seen, so it just misses if you've already found them all.
+
 One observation finds one kind at most. So in a survey of single observations, a gain or an end of its range that would be above m is m instead. A session can find many kinds, so surveys of sessions have no such limit.
 
 ## What's proved
-These are proved for surveys of Text, Int, u64, u8, one record and one variant. Other types of kind use the same code, but your own release doesn't prove this list again for your type. It proves only what it needs to rule out panics.
-- An observation, a session, a summary or a merge adds exactly what it was given to each kind's count and to the totals, with a kind counted once in a session. It's refused exactly when a `Problem` above applies, and then gives the first of them and changes nothing.
-- Combining two different kinds gives the kept one the sum of their counts, and the dropped one 0. It changes no other count, and not the samples, the observations or the sort.
-- Combining two different kinds is refused exactly when the survey is of sessions and their counts add up to more than the number of sessions. A refusal changes nothing, and nor does dropping a kind that hasn't been seen or giving the same kind twice.
-- Combining many pairs gives each kind the sum of the counts that end up under its name. It changes no count but those of the kinds named, and not the samples, the observations or the sort. It's refused exactly when one of its two failures above applies, and then gives the first of them and changes nothing.
-- No survey holds both sorts. It has no sort until its first sample, and then keeps that sample's sort.
-- A rebuild is refused exactly when its numbers break one of the four rules above. One that's accepted has exactly the sort, the counts and the totals that it was given, with the kinds in their order.
-- A rebuild from a survey's own numbers is never refused, and the result gives every answer that the original does, then and after any further calls. That includes ranges, cautious advice, refusals, and being merged into another survey. Storing the numbers is up to you.
-- Kinds are listed in the order of discovery. When samples are added, those already seen keep their places, and new ones follow, in the order that the session, the summary or the other survey first had them. Combining, for one pair or many, puts a kept kind in the earliest place of the kinds that it now stands for, and the others keep their order.
-- The tally always says what a recount would, and adds up to exactly the kinds and observations recorded, including after merging or combining. Its rows are rarest first, with no count repeated.
-- `unseen()` follows the formula above, to within 1 part in 10^14 for rounding. It's above 0 exactly when there are at least two samples, a kind seen once, and another seen once or twice.
-- Richness is the kinds seen plus `unseen()`. It's finite, and never below the number of kinds seen.
-- There's a gain exactly when there are at least two samples. It's from 0 to `unseen()`, never NaN, and 0 for no more samples.
-- Both chances follow the formula above, and are from 0 to 1.
-- `advice` says to stop exactly when the minimum sample has been reached and the chance is below the threshold. It never does before the first sample.
-- Every range holds its own estimate, rounding included. It never goes below the kinds seen for richness, outside 0 to 1 for a chance, or below 0 for the rest.
-- The unseen kinds, the richness and the gain have a range exactly when `unseen()` is above 0. The gain's is 0 to 0 for no more samples.
-- In a survey of single observations, neither the gain from m more nor either end of its range is above `F64(m)`.
-- Cautious advice says too early or keep going exactly when `advice` does. It says stop exactly when `advice` does and the chance's high end is below the threshold, and then it says stop at every lower level too.
-- No call panics, if it passes the run-time checks below and memory lasts. No count or total can overflow.
+- **Nothing is lost or invented.** An observation, a session, a summary or a merge adds exactly what it was given to the counts and the totals. Combining moves each dropped kind's count to the kept kind, and changes no other count and neither the samples nor the observations. Kinds are listed in the order described above.
+- **The tally is always right.** It says what a recount would, rarest first, and adds up to exactly the kinds and observations recorded, including after merging or combining.
+- **A refused call changes nothing.** Each call is refused exactly when this page says, and with the first failure that applies. A survey keeps the sort of its first sample, and never holds both.
+- **You're told to stop only when your rule is met.** `advice` says stop exactly when you have the minimum sample and the chance is below the threshold, and never before the first sample. Cautious advice differs only in waiting until the chance's high end is below the threshold too, and when it says stop, so does every lower level.
+- **The estimates make sense.** Both chances and `unseen()` follow the formulas above, and a chance is from 0 to 1. The richness is the kinds seen plus `unseen()`. It's finite, and never below the kinds seen. The gain is from 0 to `unseen()`, and is 0 for no more samples.
+- **Every range holds its own estimate.** It never goes below the kinds seen for richness, outside 0 to 1 for a chance, or below 0 for the rest. For single observations, neither the gain from m more nor its range is above m. A gain or a range is none exactly when this page says.
+- **A rebuilt survey can stand in for its original.** A rebuild from a survey's own numbers is never refused, and gives the same answers and refusals, then and after any further calls. Any rebuild that's accepted has exactly the numbers that it was given. Storing them is up to you.
+- **No call panics, and no count or total overflows,** so long as the call passes the run-time checks below and memory lasts.
 
-The proof can't see into logarithms and exponentials. So the bounds on the gain, and on the ranges for the unseen kinds, the richness and the gain, hold because the code limits those answers on every call: one that strayed would be moved back to its bound.
+The proofs have three limits:
+- They're for surveys of Text, Int, u64, u8, one record and one variant. Other types of kind use the same code, but your own release doesn't prove this list again for your type. It proves only what it needs to rule out panics.
+- They can't see into logarithms and exponentials. So the bounds on the gain, and on the ranges for the unseen kinds, the richness and the gain, hold because the code limits those answers on every call: one that strayed would be moved back to its bound.
+- They're about floats. `unseen()` is within 1 part in 10^14 of its formula. The limit of m on the gain is proved for `F64(m)`, which could round up above 2^53, so there it's only tested that the gain stays below m.
 
-**Only tested:**
-- That the gain follows the formula above and grows with effort, and that those limits never change it. The proof alone would allow a gain that's always 0, so tests compare it with the formula on drawn surveys of up to 2^62 samples.
-- That the ranges follow the formulas above, that a tiny end keeps its precision, and that those limits never change an end. The proof alone would allow ranges that are far too narrow or too wide, and so a cautious stop that comes too soon.
-- That the gain from single observations stays below m where `F64(m)` could round up, above 2^53.
-- That the high ends of the unseen kinds, the richness and the gain are finite. Tests try the formulas for up to 2^32 − 1 kinds, 2^63 − 1 samples and as many more.
-- That the estimates come near the truth for simulated populations, that their ranges mostly hold it, and that a cautious stop seldom comes too soon.
-- That ranges and cautious advice are quick enough to ask for after every sample. test/large.stet does, with a million kinds.
-- That a summary's time doesn't depend on its sessions. A test records 2^63 − 1 of them.
-- That combining is quick, and its time doesn't depend on the samples. test/large.stet combines two of a million kinds, in a survey of over 2^62 sessions.
-- That many pairs give just what one at a time would. Each way is proved to follow its own rule above, and tests compare the two.
-- That combining many pairs and rebuilding are quick. test/large.stet folds a million signatures into 100 bugs, and rebuilds surveys of about a million kinds.
-- That a program which adds the package can be released. test/release.sh tries one, whose kinds are u64.
+## What's only tested
+- **The estimates come near the truth.** In simulated populations they do, their ranges mostly hold the truth, and a cautious stop seldom comes too soon.
+- **The gain follows its formula,** and grows with effort. The proofs alone would allow a gain that's always 0, so tests compare it with the formula on drawn surveys of up to 2^62 samples. They also show that it never strays, so the only limit that changes it is m, for single observations.
+- **The ranges follow their formulas,** and never stray either. The proofs alone would allow ranges that are far too narrow or too wide, and so a cautious stop that comes too soon. Tests also show that a tiny end keeps its precision, and that the high ends are finite for up to 2^32 − 1 kinds, 2^63 − 1 samples and as many more.
+- **Many pairs give just what one at a time would.** Each way is proved to follow its own rule, and tests compare the two.
+- **The calls are as quick as this page says.** test/large.stet asks for ranges and advice after every sample, with a million kinds. It also combines and rebuilds surveys of that size, one of them with over 2^62 sessions. Another test records a summary of 2^63 − 1 sessions.
+- **A program that adds the package can be released.** test/release.sh tries one, whose kinds are u64.
 
-**Checked at run time,** with a panic: that a threshold is from 0 to 1, that `min_samples` is from 0 to 2^56, and that `more_samples` isn't negative. Test a threshold from outside with `Threshold.of(x)`. A survey holds at most 2^32 − 1 kinds, as a Map does. A kind of a recursive type, such as a tree, can run out of stack if it's nested very deeply, so a program that says `must not panic` can't use such a type.
+To check all of this yourself, run `stet prove --thorough` and then `stet test --thorough --scripts` in this folder.
+
+## What's checked at run time
+A call panics unless its threshold is from 0 to 1, its `min_samples` is from 0 to 2^56, and its `more_samples` isn't negative. Test a threshold from outside with `Threshold.of(x)`.
+
+A survey holds at most 2^32 − 1 kinds, as a Map does. A kind of a recursive type, such as a tree, can run out of stack if it's nested very deeply, so a program that says `must not panic` can't use such a type.
