@@ -112,7 +112,6 @@ proof fn tallies_agree<Kind: Key + Copy + Owned>(a: Survey<Kind>, b: Survey<Kind
 
   if are_alike(a, b) {
     entries_agree(a, b)
-    prove a.counts().values() == b.counts().values()
     prove every times: Int { a.kinds_seen(times) == b.kinds_seen(times) }
     same_members_sorted(a.tally(), b.tally(), (x, y) => x.times < y.times)
   }
